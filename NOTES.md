@@ -1,0 +1,20 @@
+# Notes
+
+## Open questions
+SPEC.md is a short brief, so these are decisions that the owner may want to change.
+- **Is every mouse a player?** Here five mice vote and can be sent, and two to five of them are
+  players, who chair, hold cheese and can win. With two, you arrange every other agenda.
+- **What is one turn at arranging the agenda?** Here it's a whole night's agenda.
+- **Do predictions allow for cheese?** Here they don't. Extra votes are bought in secret as a ballot
+  is cast, so a prediction supposes that nobody buys any, and that humans reason as computer mice do.
+- **Which votes are surprising?** Here it's a vote to excuse the candidate that the voter likes less,
+  or a human's vote for the predicted ending that it likes less.
+
+## Rules that must always hold
+1. Each tally equals the mice voting plus the extra votes bought, and the side with more votes wins.
+2. Exactly one mouse is finally chosen, and it's the only one that was never excused.
+3. A computer mouse always votes for the branch whose predicted ending it prefers.
+4. A prediction comes true if everyone votes as predicted and nobody buys a vote.
+5. An extra vote costs one cheese, and nobody spends cheese that it doesn't have.
+6. Every surprising vote is explained, and no other vote is called a surprise.
+7. A line that the game can't accept costs me nothing: no vote, no cheese and no turn.
