@@ -30,6 +30,13 @@ pub fn Tally.excused(self) -> Side {
   if @holder > @newcomer { :holder } else { :newcomer }
 }
 
+// How many more votes a side needs to win. If it's winning, this is minus the votes it can spare.
+pub fn Tally.shortfall(self, side: Side) -> Int {
+  claim (result <= 0) == (@excused() == side)
+
+  if side == :holder { @newcomer + 1 - @holder } else { @holder - @newcomer }
+}
+
 // The mice that voted for a side, plus the extra votes that they bought.
 pub spec fn support(votes: Votes, side: Side) -> Int {
   votes.count(vote => vote.excuses == side)

@@ -18,3 +18,9 @@ test "extra votes can beat the majority" {
   expect outnumbered(2) == Tally { holder: 4, newcomer: 3 }
   expect outnumbered(2).excused() == :holder
 }
+
+test "a side's shortfall is the fewest extra votes that win" {
+  expect outnumbered(0).shortfall(:holder) == 2
+  expect outnumbered(1).shortfall(:newcomer) == 0
+  expect outnumbered(2).shortfall(:newcomer) == 1
+}

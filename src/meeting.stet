@@ -9,6 +9,17 @@ fn is_agenda(order: [Mouse]) -> Bool {
   order.size == mice.mouse_count and Mouse.all.all(mouse => order.count(each => each == mouse) == 1)
 }
 
+// All 120 ways to order the mice.
+pub const agendas: List<Agenda> = orders_starting_with([])
+
+fn orders_starting_with(start: List<Mouse>) -> List<Agenda> {
+  if Agenda.of(start) is some(agenda) { return [agenda] }
+
+  Mouse.all
+    .filter(mouse => not start.has(mouse))
+    .flat_map(next => orders_starting_with(copy start + [next]))
+}
+
 // The question that one ballot settles, and the mice that are still to come after it.
 pub data Motion { holder: Mouse, newcomer: Mouse, waiting: List<Mouse> }
 

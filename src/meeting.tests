@@ -24,3 +24,5 @@ test "one mouse is chosen, after exactly four ballots" (results: [Side; 4]) {
   left = Mouse.all.filter(mouse => not meeting.excused.has(mouse))
   expect left.size == 1 and meeting.chosen() == left[0]
 }
+
+test "every agenda is listed once" { expect agendas.size == 120 and Set.of(agendas).size == 120 }

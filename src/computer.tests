@@ -1,0 +1,64 @@
+import ./meeting { Meeting, Motion }
+import ./samples
+
+// Plays the meeting out, with no cheese.
+fn sent_by(friendships: Friendships, agenda: Agenda) -> Mouse {
+  var meeting = Meeting(agenda)
+  while meeting.motion() is some(motion) {
+    meeting.excuse(Forecast(friendships, motion).expected_tally().excused())
+  }
+
+  meeting.on_hook
+}
+
+test "no agenda would suit the chair better than the one it arranges" (seed: u32, chair: Mouse) {
+  var rng = random.new(seed)
+  friendships = samples.dealt(seed)
+  grief = friendships.grief(chair, sent_by(friendships, arrange(friendships, chair, edit rng)))
+  expect meeting.agendas.all(
+    other => grief <= friendships.grief(chair, sent_by(friendships, other))
+  )
+}
+
+test "a chair always has at least three mice that it could send" (seed: u32) {
+  friendships = samples.dealt(seed)
+  expect Set.of(meeting.agendas.map(agenda => sent_by(friendships, agenda))).size >= 3
+}
+
+// Every amount that the mouse buys in a hundred tries.
+fn bids(motion: Motion, mouse: Mouse, larders: Larders, is_last_night: Bool = false) -> List<Int> {
+  var rng = random.new(1), seen = Set<Int>()
+  outlook = Forecast(samples.circle(), motion)
+  for _ in 0..100 {
+    seen.add(vote(outlook, mouse, larders, is_last_night, edit rng).extra)
+  }
+
+  seen.keys().sorted()
+}
+
+// Acorn and Bramble would excuse Acorn, and the other three would excuse Clover.
+const close_vote = Motion { holder: :acorn, newcomer: :clover, waiting: [] }
+
+test "a losing mouse buys just enough, if nobody can outbid it" {
+  expect bids(close_vote, :acorn, [9, 0, 0, 0, 0]) == [2]
+}
+
+test "a mouse that can't buy enough buys nothing" {
+  expect bids(close_vote, :acorn, [1, 0, 9, 0, 0]) == [0]
+}
+
+test "a mouse varies its bid against an opponent with cheese, up to what's at stake" {
+  expect bids(close_vote, :acorn, [9, 0, 1, 0, 0]) == [2, 3]
+  expect bids(close_vote, :acorn, [9, 0, 9, 0, 0]) == [2, 3, 4, 5]
+  expect bids(close_vote, :acorn, [7, 0, 9, 0, 0], is_last_night: true) == [2, 3, 4, 5, 6, 7]
+}
+
+test "a winning mouse only buys votes if it could be overtaken" {
+  expect bids(close_vote, :clover, [1, 0, 9, 0, 0]) == [0]
+  expect bids(close_vote, :clover, [3, 0, 9, 0, 0]) == [0, 1, 2]
+}
+
+test "nobody buys a vote when both branches end the same way" (mouse: Mouse) {
+  motion = Motion { holder: :clover, newcomer: :dusty, waiting: [:bramble] }
+  expect bids(motion, mouse, [9; 5], is_last_night: true) == [0]
+}
