@@ -1,0 +1,215 @@
+// A whole game: who plays, whose turn it is to chair, and everyone's cheese and grief.
+import arrays
+import random
+import ./ballot { Cheese, Side, Tally, Vote, Votes }
+import ./computer { Larders }
+import ./forecast { Forecast, reasoned_ending }
+import ./meeting { Agenda, Meeting }
+import ./mice { Friendships, Mouse, mouse_count }
+
+pub const nightly_cheese = 3
+
+// The first mice are humans, and the next are their computer rivals. Those are the players. Any
+// others are computer mice too, but they only vote.
+pub data Lineup { humans: Seats, rivals: Seats } where 2 <= humans + rivals <= mouse_count
+pub type Seats = Int where 0 <= it <= mouse_count
+
+pub fn Lineup.is_human(self, mouse: Mouse) -> Bool { Int(mouse) < @humans }
+pub fn Lineup.is_player(self, mouse: Mouse) -> Bool { Int(mouse) < @humans + @rivals }
+pub fn Lineup.players(self) -> List<Mouse> { Mouse.all.filter(mouse => @is_player(mouse)) }
+
+// In a round, each player chairs one night.
+pub type Rounds = Int where it >= 1
+
+// The humans' votes, in the order of `Mouse.all`. A computer mouse's entry is ignored.
+pub type Answers = [Vote?; mouse_count]
+
+// A ballot that has been held, with the forecast that the mice went by.
+pub data Ballot { outlook: Forecast, votes: Votes, tally: Tally }
+
+pub fn Ballot.vote(self, mouse: Mouse) -> Vote { @votes[Int(mouse)] }
+
+pub type Game {
+  pub readonly lineup: Lineup,
+  pub readonly rounds: Rounds,
+  pub readonly round: Int = 1,
+  turn: Size = 0,
+  pub readonly larders: Larders = [0; mouse_count],
+  griefs: [Int; mouse_count] = [0; mouse_count],
+  // Deals have their own generator, so that a seed gives the same friendships however you play.
+  deals: random.Rng,
+  whims: random.Rng,
+}
+
+pub fn Game.new(lineup: Lineup, rounds: Rounds, seed: u64) -> Game {
+  Game { lineup, rounds, deals: random.stream(seed, 0), whims: random.stream(seed, 1) }
+}
+
+pub fn Game.cheese(self, mouse: Mouse) -> Cheese { @larders[Int(mouse)] }
+pub fn Game.grief(self, mouse: Mouse) -> Int { @griefs[Int(mouse)] }
+pub fn Game.is_over(self) -> Bool { @round > @rounds }
+
+// The last player chairs first, so that a newcomer sees a meeting before arranging one.
+pub fn Game.chair(self) -> Mouse { @lineup.players().reversed()[@turn] }
+
+fn Game.is_last_turn(self) -> Bool { @turn + 1 == @lineup.players().size }
+pub fn Game.is_last_night(self) -> Bool { @round == @rounds and @is_last_turn() }
+
+// Gives the players their cheese, and deals the night's friendships.
+pub fn Game.begin_night(edit self) -> Friendships {
+  for player in @lineup.players() { @larders[Int(player)] += nightly_cheese }
+  mice.deal(edit @deals)
+}
+
+pub fn Game.computer_agenda(edit self, friendships: Friendships) -> Agenda {
+  computer.arrange(friendships, @chair(), edit @whims)
+}
+
+// Who is predicted to go, if this side is excused in the meeting's next ballot.
+spec fn branch_ending(friendships: Friendships, meeting: Meeting, excused: Side) -> Mouse {
+  newcomer = meeting.waiting.first() else return meeting.on_hook
+  left = if excused == :holder { newcomer } else { meeting.on_hook }
+  reasoned_ending(friendships, left, meeting.waiting[1..])
+}
+
+spec fn prefers(friendships: Friendships, meeting: Meeting, mouse: Mouse, side: Side) -> Bool {
+  friendships.grief(mouse, branch_ending(friendships, meeting, side))
+    <= friendships.grief(mouse, branch_ending(friendships, meeting, side.other()))
+}
+
+// If each mouse casts one vote for the ending it prefers, a side's support is the number of mice
+// that prefer its ending.
+proof fn support_is_preference(
+  friendships: Friendships,
+  meeting: Meeting,
+  votes: Votes,
+  side: Side,
+) {
+  spec ending = branch_ending(friendships, meeting, side)
+  spec other = branch_ending(friendships, meeting, side.other())
+  spec are_shrewd = every mouse: Mouse {
+    votes[Int(mouse)].extra == 0 and prefers(friendships, meeting, mouse, votes[Int(mouse)].excuses)
+  }
+
+  claim if are_shrewd and ending != other {
+    ballot.support(votes, side) == Mouse.all.count(
+      mouse => friendships.grief(mouse, ending) < friendships.grief(mouse, other)
+    )
+  }
+
+  if are_shrewd and ending != other {
+    prove every mouse: Mouse {
+      friendships.grief(mouse, ending) != friendships.grief(mouse, other)
+    }
+
+    prove every mouse: Mouse {
+      (votes[Int(mouse)].excuses == side)
+        == (friendships.grief(mouse, ending) < friendships.grief(mouse, other))
+    }
+
+    prove every seat in 0..mouse_count { votes[seat] == votes[Int(Mouse.all[seat])] }
+    prove every seat in 0..mouse_count { votes[seat].extra == 0 }
+    prove ballot.support(votes, side) == votes.count(vote => vote.excuses == side)
+  }
+}
+
+// Holds the meeting's next ballot. Each human has to have given a vote that it can afford.
+pub fn Game.hold_ballot(
+  edit self,
+  friendships: Friendships,
+  edit meeting: Meeting,
+  answers: Answers,
+) -> Ballot {
+  // The tally is the mice voting plus the votes paid for, and the candidate with more is excused.
+  claim result.tally.holder == ballot.support(result.votes, :holder)
+  claim result.tally.newcomer == ballot.support(result.votes, :newcomer)
+  claim result.tally.holder + result.tally.newcomer
+    == mouse_count + (old @larders).sum() - @larders.sum()
+  claim meeting.on_hook
+    == if result.tally.holder > result.tally.newcomer {
+      (old meeting).waiting[0]
+    } else {
+      (old meeting).on_hook
+    }
+
+  claim meeting.waiting == (old meeting).waiting[1..]
+
+  // Each extra vote costs its buyer one cheese, and a human's vote is the one that it gave.
+  claim every mouse: Mouse {
+    @cheese(mouse) == (old self).cheese(mouse) - result.vote(mouse).extra
+  }
+
+  claim every mouse: Mouse {
+    if @lineup.is_human(mouse) { answers[Int(mouse)] == result.vote(mouse) }
+  }
+
+  // A computer mouse votes for the branch whose predicted ending it prefers.
+  claim every mouse: Mouse {
+    @lineup.is_human(mouse) or prefers(friendships, old meeting, mouse, result.vote(mouse).excuses)
+  }
+
+  // So it never votes for its own doom, if the other branch would spare it.
+  claim every mouse: Mouse {
+    spec side = result.vote(mouse).excuses
+    if not @lineup.is_human(mouse) and branch_ending(friendships, old meeting, side) == mouse {
+      branch_ending(friendships, old meeting, side.other()) == mouse
+    }
+  }
+
+  // If the humans vote that way too, and nobody buys a vote, the predicted ending doesn't change.
+  spec is_as_predicted = every mouse: Mouse {
+    result.vote(mouse).extra == 0
+      and prefers(friendships, old meeting, mouse, result.vote(mouse).excuses)
+  }
+
+  claim if is_as_predicted {
+    reasoned_ending(friendships, meeting.on_hook, meeting.waiting)
+      == reasoned_ending(friendships, (old meeting).on_hook, (old meeting).waiting)
+  }
+
+  outlook = Forecast(friendships, meeting.motion() else panic("the meeting is over"))
+  votes = @gather_votes(outlook, answers)
+  for seat, vote in votes { @larders[seat] -= vote.extra }
+
+  proof support_is_preference(friendships, meeting, votes, :holder)
+  proof support_is_preference(friendships, meeting, votes, :newcomer)
+  tally = ballot.count(votes)
+  meeting.excuse(tally.excused())
+  Ballot { outlook, votes, tally }
+}
+
+// Votes are secret until all are in, so a computer mouse never sees the humans' answers.
+fn Game.gather_votes(edit self, outlook: Forecast, answers: Answers) -> Votes {
+  claim every mouse: Mouse {
+    if @lineup.is_human(mouse) {
+      answers[Int(mouse)] == result[Int(mouse)]
+    } else {
+      result[Int(mouse)].excuses == outlook.shrewd_side(mouse)
+    }
+  }
+
+  is_last_night = @is_last_night()
+  arrays.map(Mouse.all, mouse => if @lineup.is_human(mouse) {
+    answers[Int(mouse)] else panic("a human wasn't asked to vote")
+  } else {
+    computer.vote(outlook, mouse, @larders, is_last_night, edit @whims)
+  })
+}
+
+// Everyone grieves for the mouse that was sent, and the chair passes on.
+pub fn Game.end_night(edit self, friendships: Friendships, sent: Mouse) {
+  for mouse in Mouse.all { @griefs[Int(mouse)] += friendships.grief(mouse, sent) }
+
+  if @is_last_turn() {
+    @round += 1
+    @turn = 0
+  } else {
+    @turn += 1
+  }
+}
+
+// The players with the least grief.
+pub fn Game.leaders(self) -> List<Mouse> {
+  players = @lineup.players()
+  players.filter(player => players.all(other => @grief(player) <= @grief(other)))
+}

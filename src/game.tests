@@ -1,0 +1,66 @@
+import ./samples
+
+const duel = Lineup { humans: 1, rivals: 1 }
+
+test "each player chairs once a round, and only players get cheese" {
+  var game = Game(Lineup { humans: 1, rivals: 2 }, 2, 7), chairs = List<Mouse>()
+  while not game.is_over() {
+    chairs.push(game.chair())
+    expect game.is_last_night() == (chairs.size == 6)
+    friendships = game.begin_night()
+    game.end_night(friendships, :ember)
+  }
+
+  expect chairs == [:clover, :bramble, :acorn, :clover, :bramble, :acorn]
+  expect game.larders == [18, 18, 18, 0, 0]
+}
+
+test "the player with the least grief leads, and a tie is shared" {
+  var game = Game(duel, 3, 7)
+  game.end_night(samples.circle(), :clover)
+  expect (game.grief(:acorn), game.grief(:bramble)) == (1, 0)
+  expect game.leaders() == [:bramble]
+
+  game.end_night(samples.circle(), :bramble)
+  expect game.leaders() == [:acorn]
+
+  for _ in 0..2 { game.end_night(samples.circle(), :acorn) }
+  expect (game.grief(:acorn), game.grief(:bramble)) == (11, 11)
+  expect game.leaders() == [:acorn, :bramble]
+}
+
+test "cheese overturns the last ballot, and each buyer pays for its own votes" {
+  var game = Game(duel, 1, 7), meeting = Meeting([:acorn, :bramble, :dusty, :ember, :clover])
+  _ = game.begin_night()
+  for _ in 0..3 { meeting.excuse(:newcomer) }
+
+  answers: Answers = [Vote { excuses: :holder, extra: 1 }, none, none, none, none]
+  held = game.hold_ballot(samples.circle(), edit meeting, answers)
+
+  // Bramble would rather send Clover too. It can't see Acorn's vote, so it buys both that it needs.
+  expect held.tally == Tally { holder: 5, newcomer: 3 }
+  expect meeting.chosen() == :clover
+  expect game.larders == [2, 1, 0, 0, 0]
+}
+
+test "any night ends with one mouse chosen, and all the cheese accounted for" (
+  lineup: Lineup,
+  seed: u64,
+  moves: [[(Side, u8); mouse_count]; 4],
+) {
+  var game = Game(lineup, 1, seed), bought = 0
+  friendships = game.begin_night()
+  var meeting = Meeting(game.computer_agenda(friendships))
+  for wishes in moves {
+    var answers: Answers = [none; mouse_count]
+    for seat, (excuses, extra) in wishes {
+      answers[seat] = Vote { excuses, extra: Int(extra) % (game.larders[seat] + 1) }
+    }
+
+    held = game.hold_ballot(friendships, edit meeting, answers)
+    bought += held.tally.holder + held.tally.newcomer - 5
+  }
+
+  expect meeting.chosen() is not none and meeting.excused.size == 4
+  expect bought + game.larders.sum() == 3 * (lineup.humans + lineup.rivals)
+}
