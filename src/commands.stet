@@ -1,0 +1,57 @@
+// Reads what a human types. Case doesn't matter, and a name can be cut short to its initial.
+import ./ballot { Cheese, Side, Vote }
+import ./meeting { Agenda, Motion }
+import ./mice { Mouse }
+
+pub table Mistake   | message: Str {
+  unknown_mouse     | "I don't know that mouse. Type \"help\" to see what you can say."
+  bad_agenda        | "An agenda names each of the five mice once, as in \"a b c d e\"."
+  not_a_candidate   | "That mouse isn't in this ballot."
+  bad_vote          | "Name one mouse to excuse, and then any number of votes to buy."
+  too_little_cheese | "You don't have that much cheese."
+}
+
+// A line's words, in lower case. Commas count as spaces.
+pub fn words(line: [u8]) -> List<Text> {
+  line.utf8_lossy().lower_ascii().replace(",", " ").words().map(word => "{word}")
+}
+
+fn mouse_named(word: Str) -> Mouse {
+  Mouse.all.first_where(mouse => mouse.name.starts_with(word)) else fail Mistake.unknown_mouse
+}
+
+// Reads five names, or their initials run together, as in "badce".
+pub fn agenda(typed: [Text]) -> Agenda {
+  names: List<Text> = match typed {
+    [word] if word.bytes.all(letter => letter is 'a'..='e') =>
+      word.char_list().map(letter => "{letter}")
+    else => typed
+  }
+
+  Agenda.of(names.map(name => mouse_named(name))) else fail Mistake.bad_agenda
+}
+
+// Reads "NAME" or "NAME EXTRA", which may begin with "excuse".
+pub fn vote(typed: [Text], motion: Motion, cheese: Cheese) -> Vote {
+  claim if succeeds { result.extra <= cheese }
+
+  match typed[Int(typed.first() == "excuse")..] {
+    [name] => Vote { excuses: side_named(name, motion) }
+    [name, amount] => Vote { excuses: side_named(name, motion), extra: extra_votes(amount, cheese) }
+    else => fail Mistake.bad_vote
+  }
+}
+
+fn side_named(word: Str, motion: Motion) -> Side {
+  mouse = mouse_named(word)
+  Side.all.first_where(side => motion.candidate(side) == mouse) else fail Mistake.not_a_candidate
+}
+
+fn extra_votes(word: Str, cheese: Cheese) -> Cheese {
+  digits = word.trim_prefix("+")
+  if digits.is_empty() or not digits.bytes.all(byte => byte.is_digit()) { fail Mistake.bad_vote }
+
+  // Digits that don't fit in an Int are more than anyone has.
+  if digits.to_int() is some(extra) and extra <= cheese { return extra }
+  fail Mistake.too_little_cheese
+}

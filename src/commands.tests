@@ -1,0 +1,38 @@
+const question = Motion { holder: :clover, newcomer: :acorn, waiting: [:ember] }
+
+fn read_vote(line: [u8]) -> Vote { vote(words(line), question, 3) }
+
+test "an agenda can be typed in several ways" {
+  line = each("Bramble, Acorn, Dusty, Clover, Ember", " b a\td c e ", "BADCE", "bram,ac,dust,c,em")
+  expect agenda(words(line)) == [:bramble, :acorn, :dusty, :clover, :ember]
+}
+
+test "an agenda has to name each mouse once" {
+  line = each("", "a b c d", "a b c d d", "abcdea", "acorn", "a b c d e a")
+  expect agenda(words(line)) fails :bad_agenda
+  expect agenda(words(each("a b c d f", "abcdf", "acorns b c d e"))) fails :unknown_mouse
+}
+
+test "a vote names a candidate, and may buy extra votes" {
+  expect read_vote("c") == Vote { excuses: :holder }
+  expect read_vote("Acorn 0") == Vote { excuses: :newcomer }
+  expect read_vote("excuse clover +2") == Vote { excuses: :holder, extra: 2 }
+  expect read_vote("a 3") == Vote { excuses: :newcomer, extra: 3 }
+}
+
+test "a vote that can't be cast says why" {
+  expect read_vote("ember") fails :not_a_candidate
+  expect read_vote("cat") fails :unknown_mouse
+  expect read_vote([0xff, 0]) fails :unknown_mouse
+  expect read_vote(each("a 4", "a 99999999999999999999999")) fails :too_little_cheese
+  expect read_vote(each("a -1", "a +", "a 1.5", "a c", "a 1 1", "excuse", "")) fails :bad_vote
+}
+
+test "any line is read or refused" (line: List<u8>) {
+  _ = agenda(words(line)) catch _ { return }
+}
+
+test "any vote that's read is affordable" (prefix: Bool, line: List<u8>) {
+  read = read_vote(if prefix { concat(["a ", line]) } else { line }) catch _ { return }
+  expect read.extra <= 3
+}
