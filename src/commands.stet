@@ -25,7 +25,7 @@ pub fn agenda(typed: [Text]) -> Agenda {
   names: List<Text> = match typed {
     [word] if word.bytes.all(letter => letter is 'a'..='e') =>
       word.char_list().map(letter => "{letter}")
-    else => typed
+    else => copy typed
   }
 
   Agenda.of(names.map(name => mouse_named(name))) else fail Mistake.bad_agenda

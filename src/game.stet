@@ -8,11 +8,16 @@ import ./meeting { Agenda, Meeting }
 import ./mice { Friendships, Mouse, mouse_count }
 
 pub const nightly_cheese = 3
+pub const min_players = 2
 
 // The first mice are humans, and the next are their computer rivals. Those are the players. Any
 // others are computer mice too, but they only vote.
-pub data Lineup { humans: Seats, rivals: Seats } where 2 <= humans + rivals <= mouse_count
+pub data Lineup { humans: Seats, rivals: Seats } where is_playable(humans, rivals)
 pub type Seats = Int where 0 <= it <= mouse_count
+
+pub fn is_playable(humans: Seats, rivals: Seats) -> Bool {
+  min_players <= humans + rivals <= mouse_count
+}
 
 pub fn Lineup.is_human(self, mouse: Mouse) -> Bool { Int(mouse) < @humans }
 pub fn Lineup.is_player(self, mouse: Mouse) -> Bool { Int(mouse) < @humans + @rivals }

@@ -1,14 +1,16 @@
 // Who Bells the Cat: reads the options, and plays one game.
 import cli
+import io
 import ./game { Game, Lineup, Rounds, Seats }
 import ./session
 
 // A voting game in which mice scheme over who must bell the cat.
 data Options {
-  rivals: Seats = 2,   // computer players
+  humans: Seats = 1,   // players at this keyboard
+  rivals: Seats?,      // computer players, by default just enough to make two players
   rounds: Rounds = 3,  // how many times each player chairs
   seed: u64?,          // deal the same friendships again
-} where 2 <= rivals, "there must be 2 to 5 players"
+}
 
 Options is cli.Cli
 
@@ -17,9 +19,13 @@ const fresh_seeds = 1_000_000
 
 fn main() -> u8 {
   options = cli.read<Options>("bell") catch e { return cli.report(e) }
+  rivals = options.rivals else max(game.min_players - options.humans, 0)
+  if not game.is_playable(options.humans, rivals) {
+    return cli.report(cli.invalid("bell", "--humans and --rivals must add up to between 2 and 5"))
+  }
+
   seed = options.seed else u64(Random.below(fresh_seeds))
-  lineup = Lineup { humans: 0, rivals: options.rivals }
-  var state = Game(lineup, options.rounds, seed)
-  session.play(edit state, seed)
+  state = Game(Lineup { humans: options.humans, rivals }, options.rounds, seed)
+  session.play(state, seed) catch e { return io.report(1, "bell: {e}") }
   0
 }

@@ -1,11 +1,11 @@
 // These tests run the real main on a simulated machine.
-import server/scenarios { CommandResult, run_command }
+import server/scenarios { becomes_true, run_command, start_command }
 
 fn with_tool(scene: fn()) { scenarios.run(main, autostart: false, scene) }
 
 test "computer mice play a whole game" (seed: u32) with scenarios {
   with_tool(() => {
-    run = run_command("--rivals 3 --rounds 2 --seed {seed}")
+    run = run_command("--humans 0 --rivals 3 --rounds 2 --seed {seed}")
     expect run.exit_code == 0 and run.stderr == ""
     expect run.stdout.count("\nBallot ") == 24
     expect run.stdout.count("must bell the cat") == 6
@@ -16,14 +16,107 @@ test "computer mice play a whole game" (seed: u32) with scenarios {
 
 test "a seed repeats a game" with scenarios {
   with_tool(() => {
-    expect run_command("--seed 5") == run_command("--seed 5")
-    expect run_command("--seed 5").stdout.cut('=').1 != run_command("--seed 6").stdout.cut('=').1
+    expect run_command("--humans 0 --seed 5") == run_command("--humans 0 --seed 5")
+    expect run_command("--humans 0 --seed 5").stdout.cut('=').1
+      != run_command("--humans 0 --seed 6").stdout.cut('=').1
   })
 }
 
 test "wrong options are refused" with scenarios {
   with_tool(() => {
-    run = run_command(each("--rivals 1", "--rivals 6", "--rounds 0", "--seed -1", "cat"))
+    run = run_command(
+      each(
+        "--humans 0 --rivals 1",
+        "--rivals 0",
+        "--rivals 5",
+        "--humans 6",
+        "--rounds 0",
+        "--seed -1",
+        "cat",
+      )
+    )
     expect run.exit_code == 2 and run.stdout == ""
+  })
+}
+
+// With this seed, Bramble's agenda is Clover, Bramble, Dusty, Ember, Acorn, and Acorn chairs next.
+const short_game = "--seed 3 --rounds 1"
+
+fn play(input: Str, options: Str = short_game) -> Text {
+  run = run_command(options, input: input)
+  expect run.exit_code == 0 and run.stderr == ""
+  run.stdout
+}
+
+test "a human who takes the advice gets the predicted ending" with scenarios {
+  with_tool(() => {
+    output = play("\n\n\n\n")
+    expect output.contains("Bramble sets the agenda: Clover, Bramble, Dusty, Ember, Acorn.")
+    expect output.contains("""
+        Excuse Dusty, likely with 2 others:   Ember should go (grief 2 for you).
+        Excuse Ember, likely with 2 others:   Acorn should go (grief 5 for you).
+      > Acorn, whom do you excuse? Enter alone means Dusty.
+        You have 3 cheese: "d 1" buys 1 extra vote. A tie excuses Ember.
+      """)
+    expect output.contains("Ember must bell the cat, just as the agenda promised.")
+    expect output.contains("Grief: Acorn +2, Bramble +0.")
+  })
+}
+
+test "a human spends cheese, and then sets an agenda" with scenarios {
+  with_tool(() => {
+    output = play("\n\nember 2\n\nbadce\n")
+    expect output.contains("To excuse Ember:   5 (Acorn +2 bought, Dusty, Ember)")
+    expect output.contains("Acorn must bell the cat, though the agenda was expected to send Ember.")
+    expect output.contains("Acorn has 5 grief and 4 cheese.")
+    expect output.contains("  Bramble would go in place of Acorn, Dusty or Ember\n")
+    expect output.contains("Acorn sets the agenda: Bramble, Acorn, Dusty, Clover, Ember.")
+  })
+}
+
+const moves = ["c", "d 1", "", "a 2", "abcde", "a", "a 1", "", ""]
+
+// What happened in a game, without the questions and the replies to them.
+fn events(output: Str) -> List<Text> {
+  marks = ["To excuse", "sets the agenda", "Grief:", "grief and", "win"]
+  output.lines().filter(line => marks.any(mark => line.contains(mark))).map(line => "{line}")
+}
+
+test "a line that's refused costs nothing" with scenarios {
+  with_tool(() => {
+    noise = each("squeak", "a 99", "b 99", "a b c", "a -1")
+    plain = play(moves.join("\n") + "\n")
+    expect plain.contains("the bell stays on")
+    expect events(play(moves.map(move => "{noise}\n{move}\n").join(""))) == events(plain)
+  })
+}
+
+test "humans take turns at one keyboard" with scenarios {
+  with_tool(() => {
+    output = play("abcde\na 1\nb 2\n", "--humans 2 --seed 3")
+    expect output.contains("The players are Acorn (human) and Bramble (human).")
+    expect output.contains("> Bramble, put the five mice in order")
+    expect output.contains("Acorn +1 bought") and output.contains("Bramble +2 bought")
+  })
+}
+
+test "quitting, or the end of the input, adjourns the game" with scenarios {
+  with_tool(() => {
+    expect play(each("c 1\nQuit\nc 1\n", "c 1\n", "c 1")).ends_with("""
+      The mice adjourn, and the cat goes unbelled.
+      Acorn has 0 grief and 2 cheese. Bramble has 0 grief and 3 cheese.
+
+      """)
+  })
+}
+
+test "each question is printed before its answer is read" with scenarios {
+  with_tool(() => {
+    process = start_command(short_game)
+    expect becomes_true(1s, () => process.stdout().ends_with("A tie excuses Bramble.\n"))
+    process.type_text("c\n")
+    expect becomes_true(1s, () => process.stdout().ends_with("A tie excuses Dusty.\n"))
+    process.close_input()
+    expect process.wait_for_exit(1s) == 0
   })
 }

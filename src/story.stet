@@ -96,3 +96,7 @@ pub fn verdict(state: Game) -> Text {
 
   "=== At last, the bell stays on ===\n{standings(state)}\n{winners}"
 }
+
+pub fn adjournment(state: Game) -> Text {
+  "The mice adjourn, and the cat goes unbelled.\n{standings(state)}"
+}

@@ -4,5 +4,5 @@ set -e
 
 "$PROGRAM" --help | grep -q usage
 
-"$PROGRAM" --seed 1 > out
+"$PROGRAM" --humans 0 --seed 1 > out
 test "$(grep -c 'must bell the cat' out)" = 6
