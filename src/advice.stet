@@ -1,6 +1,8 @@
 // The questions put to a human, with what it needs to know to answer them.
 import ./ballot { Cheese, Side }
 import ./forecast { Forecast }
+import ./game { nightly_cheese }
+import ./meeting { Meeting }
 import ./mice { Friendships, Mouse }
 import ./prose { paragraph, series, titles }
 
@@ -19,7 +21,7 @@ pub fn pairings(friendships: Friendships) -> Text {
 }
 
 pub fn agenda_question(chair: Mouse) -> Text {
-  "> {chair.title}, put the five mice in order, as in \"c a e b d\"."
+  "> {chair.title}, put the five mice in order, as in \"c a e b d\".\n  To see how an order would go, begin with \"try\"."
 }
 
 pub fn branches(outlook: Forecast, voter: Mouse) -> Text {
@@ -42,3 +44,49 @@ pub fn vote_question(outlook: Forecast, voter: Mouse, cheese: Cheese) -> Text {
   example = "\"{name[..1].lower_ascii()} 1\" buys 1 extra vote"
   "{question}\n  You have {cheese} cheese: {example}. A tie excuses {outlook.motion.newcomer.title}."
 }
+
+// How the rest of a meeting is expected to go, if nobody buys a vote.
+pub fn rehearsal(friendships: Friendships, start: Meeting, players: [Mouse]) -> Text {
+  var meeting = copy start, lines = List<Text>()
+  while meeting.motion() is some(motion) {
+    tally = Forecast(friendships, motion).expected_tally()
+    side = tally.excused()
+    score = "{tally.votes_for(side)} to {tally.votes_for(side.other())}"
+    pair = "{motion.holder.title} or {motion.newcomer.title}:"
+    lines.push("  {pair.pad_end(18)} {motion.candidate(side).title} is excused, {score}.")
+    meeting.excuse(side)
+  }
+
+  sent = meeting.on_hook
+  griefs = players.map(player => "{player.title} +{friendships.grief(player, sent)}")
+  lines.push(paragraph("{sent.title} goes. Grief: {griefs.join(", ")}.", "  "))
+  "If everyone looks ahead, and nobody buys a vote:\n{lines.join("\n")}"
+}
+
+pub const rules = """
+  Each night, one player sets the agenda: an order of the five mice. Everyone
+  votes on which of the first two to excuse. The other stays on the hook and
+  faces the next mouse, and whoever is on the hook after the last ballot must
+  bell the cat. You then take the grief that the night's table shows.
+
+  Players get {nightly_cheese} cheese a night, and keep what they don't spend. One cheese buys
+  one extra vote, in secret, win or lose. A tie excuses the newcomer.
+
+  Computer mice reason back from the last ballot, and vote for the ending they
+  like best. But they don't foresee cheese, and that's your chance.
+  """
+
+pub const commands = """
+  In the chair:
+    c a e b d       set the agenda (\"caebd\" and whole names work too)
+    try c a e b d   see how that agenda is expected to go
+  In a ballot:
+    clover          vote to excuse Clover (\"c\" is enough)
+    clover 2        the same, and buy 2 extra votes
+    (Enter)         vote for the ending that's best for you, and buy nothing
+    try clover      see how the night is expected to go if Clover is excused
+  At any time:
+    mice            show tonight's grief table, and the scores
+    help            show this
+    quit            leave the game
+  """

@@ -78,16 +78,20 @@ const moves = ["c", "d 1", "", "a 2", "abcde", "a", "a 1", "", ""]
 
 // What happened in a game, without the questions and the replies to them.
 fn events(output: Str) -> List<Text> {
-  marks = ["To excuse", "sets the agenda", "Grief:", "grief and", "win"]
-  output.lines().filter(line => marks.any(mark => line.contains(mark))).map(line => "{line}")
+  marks = ["  To excuse", "Acorn sets", "Bramble sets", "Grief:"]
+  output.lines().filter(line => marks.any(mark => line.starts_with(mark))).map(line => "{line}")
 }
 
-test "a line that's refused costs nothing" with scenarios {
+test "a line that's refused, or that only asks for advice, costs nothing" with scenarios {
   with_tool(() => {
-    noise = each("squeak", "a 99", "b 99", "a b c", "a -1")
+    noise =
+      each("squeak", "a 99", "b 99", "a b c", "a -1", "help", "mice", "try", "try a 1", "try edcba")
     plain = play(moves.join("\n") + "\n")
     expect plain.contains("the bell stays on")
-    expect events(play(moves.map(move => "{noise}\n{move}\n").join(""))) == events(plain)
+
+    noisy = play(moves.map(move => "{noise}\n{move}\n").join(""))
+    expect events(noisy) == events(plain)
+    expect noisy.cut_text("the bell stays on").1 == plain.cut_text("the bell stays on").1
   })
 }
 
@@ -118,5 +122,38 @@ test "each question is printed before its answer is read" with scenarios {
     expect becomes_true(1s, () => process.stdout().ends_with("A tie excuses Dusty.\n"))
     process.close_input()
     expect process.wait_for_exit(1s) == 0
+  })
+}
+
+test "a chair can try an agenda" with scenarios {
+  with_tool(() => {
+    expect play("\n\n\n\ntry abcde\n").contains("""
+      If everyone looks ahead, and nobody buys a vote:
+        Acorn or Bramble:  Bramble is excused, 4 to 1.
+        Acorn or Clover:   Clover is excused, 4 to 1.
+        Acorn or Dusty:    Dusty is excused, 3 to 2.
+        Acorn or Ember:    Ember is excused, 3 to 2.
+        Acorn goes. Grief: Acorn +5, Bramble +0.
+      > Acorn, put
+      """)
+  })
+}
+
+test "a voter can try a branch" with scenarios {
+  with_tool(() => {
+    expect play("\n\ntry ember\n").contains("""
+      Suppose that Ember is excused.
+      If everyone looks ahead, and nobody buys a vote:
+        Dusty or Acorn:    Dusty is excused, 4 to 1.
+        Acorn goes. Grief: Acorn +5, Bramble +1.
+      """)
+  })
+}
+
+test "help lists the commands, and mice shows the table again" with scenarios {
+  with_tool(() => {
+    output = play("help\nmice\n")
+    expect output.contains("leave the game") and output.count("Grief if we send:") == 2
+    expect output.lines().all(line => line.size < 80)
   })
 }

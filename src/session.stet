@@ -12,12 +12,19 @@ import ./story
 
 type Session { state: Game, input: io.Reader }
 
+// A move as it was typed. A trial only asks what the move would lead to.
+type Reply { words: List<Text>, is_trial: Bool }
+
 // A human quit, or the input ended.
 type Adjourned {}
 
 pub fn play(state: Game, seed: u64) {
   var session = Session { state, input: io.stdin() }
   Console.print(story.opening(state, seed))
+  if state.lineup.humans > 0 {
+    announce("{advice.rules}\n\nType \"help\" to see what you can say.")
+  }
+
   while not session.state.is_over() {
     session.play_night() catch Adjourned {} { return announce(story.adjournment(session.state)) }
   }
@@ -42,7 +49,7 @@ fn Session.play_night(edit self) {
   var meeting = Meeting(agenda)
   while meeting.motion() is some(motion) {
     announce(story.motion(motion))
-    answers = @ask_votes(Forecast(friendships, motion))
+    answers = @ask_votes(Forecast(friendships, motion), meeting)
     Console.print(minutes.report(@state.hold_ballot(friendships, edit meeting, answers)))
   }
 
@@ -56,43 +63,70 @@ fn Session.play_night(edit self) {
 fn Session.ask_agenda(edit self, friendships: Friendships, chair: Mouse) -> Agenda {
   announce(advice.pairings(friendships))
   loop {
-    typed = @ask(advice.agenda_question(chair))
-    return commands.agenda(typed) catch mistake {
+    reply = @ask(advice.agenda_question(chair), friendships)
+    agenda = commands.agenda(reply.words) catch mistake {
       Console.print(mistake.message)
       continue
     }
+
+    if not reply.is_trial { return agenda }
+
+    @rehearse(friendships, Meeting(agenda))
   }
 }
 
-fn Session.ask_votes(edit self, outlook: Forecast) -> Answers {
+fn Session.ask_votes(edit self, outlook: Forecast, meeting: Meeting) -> Answers {
   var answers: Answers = [none; mice.mouse_count]
   for seat, mouse in Mouse.all {
-    if @state.lineup.is_human(mouse) { answers[seat] = @ask_vote(outlook, mouse) }
+    if @state.lineup.is_human(mouse) { answers[seat] = @ask_vote(outlook, meeting, mouse) }
   }
 
   answers
 }
 
-fn Session.ask_vote(edit self, outlook: Forecast, voter: Mouse) -> Vote {
+fn Session.ask_vote(edit self, outlook: Forecast, meeting: Meeting, voter: Mouse) -> Vote {
   Console.print(advice.branches(outlook, voter))
   cheese = @state.cheese(voter)
   loop {
-    typed = @ask(advice.vote_question(outlook, voter, cheese))
-    if typed.is_empty() { return Vote { excuses: outlook.shrewd_side(voter) } }
+    reply = @ask(advice.vote_question(outlook, voter, cheese), outlook.friendships)
+    if reply.words.is_empty() {
+      if not reply.is_trial { return Vote { excuses: outlook.shrewd_side(voter) } }
 
-    return commands.vote(typed, outlook.motion, cheese) catch mistake {
+      @rehearse(outlook.friendships, meeting)
+      continue
+    }
+
+    vote = commands.vote(reply.words, outlook.motion, cheese) catch mistake {
       Console.print(mistake.message)
       continue
     }
+
+    if not reply.is_trial { return vote }
+
+    var imagined = copy meeting
+    imagined.excuse(vote.excuses)
+    Console.print("Suppose that {outlook.motion.candidate(vote.excuses).title} is excused.")
+    @rehearse(outlook.friendships, imagined)
   }
 }
 
-// Returns the words of the reply.
-fn Session.ask(edit self, question: Str) -> List<Text> {
-  Console.print(question)
-  typed = commands.words(@input.read_line() else fail Adjourned {})
-  if typed is ["quit"] { fail Adjourned {} }
-  typed
+fn Session.rehearse(self, friendships: Friendships, meeting: Meeting) {
+  Console.print(advice.rehearsal(friendships, meeting, @state.lineup.players()))
+}
+
+// Asks until the reply is a move or a trial of one, and handles the commands that work anywhere.
+fn Session.ask(edit self, question: Str, friendships: Friendships) -> Reply {
+  loop {
+    Console.print(question)
+    words = commands.words(@input.read_line() else fail Adjourned {})
+    match words {
+      ["quit"] => fail Adjourned {}
+      ["help"] | ["?"] => Console.print("{advice.rules}\n\n{advice.commands}")
+      ["mice"] => Console.print(story.council(@state, friendships))
+      ["try", ..] => return Reply { words: copy words[1..], is_trial: true }
+      else => return Reply { words, is_trial: false }
+    }
+  }
 }
 
 // Prints a blank line first.
