@@ -1,7 +1,7 @@
 // The questions put to a human, with what it needs to know to answer them.
 import ./ballot { Cheese, Side }
 import ./forecast { Forecast }
-import ./game { nightly_cheese }
+import ./game { nightly_cheese, starting_cheese }
 import ./meeting { Meeting }
 import ./mice { Friendships, Mouse }
 import ./prose { paragraph, series, titles }
@@ -69,7 +69,7 @@ pub const rules = """
   faces the next mouse, and whoever is on the hook after the last ballot must
   bell the cat. You then take the grief that the night's table shows.
 
-  Players get {nightly_cheese} cheese a night, and keep what they don't spend. One cheese buys
+  Players start with {starting_cheese} cheese, and get {nightly_cheese} more each later night. One cheese buys
   one extra vote, in secret, win or lose. A tie excuses the newcomer.
 
   Computer mice reason back from the last ballot, and vote for the ending they

@@ -7,7 +7,10 @@ import ./forecast { Forecast, reasoned_ending }
 import ./meeting { Agenda, Meeting }
 import ./mice { Friendships, Mouse, mouse_count }
 
-pub const nightly_cheese = 3
+// Cheese is scarce so that the agenda matters. In a duel, about two nights in three go to plan.
+pub const starting_cheese = 3
+pub const nightly_cheese = 1
+
 pub const min_players = 2
 
 // The first mice are humans, and the next are their computer rivals. Those are the players. Any
@@ -62,7 +65,9 @@ pub fn Game.is_last_night(self) -> Bool { @round == @rounds and @is_last_turn() 
 
 // Gives the players their cheese, and deals the night's friendships.
 pub fn Game.begin_night(edit self) -> Friendships {
-  for player in @lineup.players() { @larders[Int(player)] += nightly_cheese }
+  ration = if @round == 1 and @turn == 0 { starting_cheese } else { nightly_cheese }
+  for player in @lineup.players() { @larders[Int(player)] += ration }
+
   mice.deal(edit @deals)
 }
 

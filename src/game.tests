@@ -12,7 +12,7 @@ test "each player chairs once a round, and only players get cheese" {
   }
 
   expect chairs == [:clover, :bramble, :acorn, :clover, :bramble, :acorn]
-  expect game.larders == [18, 18, 18, 0, 0]
+  expect game.larders == [8, 8, 8, 0, 0]
 }
 
 test "the player with the least grief leads, and a tie is shared" {

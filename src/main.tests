@@ -68,7 +68,7 @@ test "a human spends cheese, and then sets an agenda" with scenarios {
     output = play("\n\nember 2\n\nbadce\n")
     expect output.contains("To excuse Ember:   5 (Acorn +2 bought, Dusty, Ember)")
     expect output.contains("Acorn must bell the cat, though the agenda was expected to send Ember.")
-    expect output.contains("Acorn has 5 grief and 4 cheese.")
+    expect output.contains("Acorn has 5 grief and 2 cheese.")
     expect output.contains("  Bramble would go in place of Acorn, Dusty or Ember\n")
     expect output.contains("Acorn sets the agenda: Bramble, Acorn, Dusty, Clover, Ember.")
   })
