@@ -38,26 +38,31 @@ fn result_line(held: Ballot) -> Text {
 }
 
 fn explain(outlook: Forecast, mouse: Mouse, side: Side, kind: Surprise) -> Text {
-  backed = candidate_name(outlook, mouse, side)
-  opposed = candidate_name(outlook, mouse, side.other())
-  taken = ending_phrase(outlook, mouse, side)
-  avoided = ending_phrase(outlook, mouse, side.other())
-  endings = if outlook.ending(:holder) == outlook.ending(:newcomer) {
-    "Either branch is expected to send {taken}."
+  backed = outlook.motion.candidate(side)
+  opposed = outlook.motion.candidate(side.other())
+  feeling = if opposed == mouse {
+    "would love to be excused"
   } else {
-    "That branch is expected to send {taken}, and the other {avoided}."
+    "is fonder of {opposed.title}"
   }
 
-  match kind {
-    :scheming => "{mouse.title} is fonder of {opposed}, but votes to excuse {backed} for a better ending. {endings}"
-    :sentimental => "{mouse.title} follows its heart and votes to excuse {backed}, despite a worse ending. {endings}"
-    :contrary => "{mouse.title} is fonder of {opposed}, but votes to excuse {backed} with no gain in sight. {endings}"
+  vote = "votes to excuse {if backed == mouse { "itself" } else { backed.title }}"
+  reason = match kind {
+    :scheming => "{feeling}, but {vote} for a better ending"
+    :sentimental => "follows its heart and {vote}, despite a worse ending"
+    :contrary => "{feeling}, but {vote} with no gain in sight"
   }
+
+  "{mouse.title} {reason}. {compare_endings(outlook, mouse, side)}"
 }
 
-fn candidate_name(outlook: Forecast, voter: Mouse, side: Side) -> Str {
-  candidate = outlook.motion.candidate(side)
-  if candidate == voter { "itself" } else { candidate.title }
+fn compare_endings(outlook: Forecast, voter: Mouse, side: Side) -> Text {
+  taken = ending_phrase(outlook, voter, side)
+  if outlook.ending(:holder) == outlook.ending(:newcomer) {
+    return "Either way should send {taken}."
+  }
+
+  "This way should send {taken}, and the other would send {ending_phrase(outlook, voter, side.other())}."
 }
 
 fn ending_phrase(outlook: Forecast, voter: Mouse, side: Side) -> Text {

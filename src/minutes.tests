@@ -18,7 +18,7 @@ test "the minutes give the tally, and explain a scheming vote" {
       To excuse Clover:  2 (Clover, Dusty)
       Acorn is excused, and Clover is on the hook.
       ! Ember is fonder of Clover, but votes to excuse Acorn for a better ending.
-        That branch is expected to send Clover (grief 2), and the other Ember
+        This way should send Clover (grief 2), and the other would send Ember
         (grief 5).
     """
 }
@@ -32,11 +32,11 @@ test "the minutes show bought votes, a tie, and humans' odd votes" {
       To excuse Acorn:   4 (Bramble +3 bought)
       To excuse Clover:  4 (Acorn, Clover, Dusty, Ember)
       A tie favors the newcomer. Clover is excused, and Acorn is on the hook.
-      ! Acorn is fonder of itself, but votes to excuse Clover with no gain in
-        sight. That branch is expected to send Ember (grief 3), and the other
+      ! Acorn would love to be excused, but votes to excuse Clover with no gain in
+        sight. This way should send Ember (grief 3), and the other would send
         Clover (grief 1).
       ! Ember follows its heart and votes to excuse Clover, despite a worse ending.
-        That branch is expected to send Ember (grief 5), and the other Clover
+        This way should send Ember (grief 5), and the other would send Clover
         (grief 2).
     """
 }
@@ -59,4 +59,12 @@ test "exactly the votes against feelings or interest are explained" (seed: u32, 
       or friendships.grief(mouse, sent) > friendships.grief(mouse, otherwise)
     expect text.count("! {mouse.title} ") == Int(is_surprising)
   }
+}
+
+test "an explanation says when the vote makes no difference" {
+  outlook =
+    Forecast(samples.circle(), Motion { holder: :clover, newcomer: :dusty, waiting: [:bramble] })
+  expect explain(outlook, :acorn, :holder, :contrary)
+    == "Acorn is fonder of Dusty, but votes to excuse Clover with no gain in sight. "
+      + "Either way should send Bramble (grief 0)."
 }
