@@ -1,6 +1,5 @@
 // Predicts who will be sent, by reasoning backward from the last ballot. A prediction supposes that
 // every mouse reasons this way, and that nobody buys a vote.
-import arrays
 import ./ballot { Side, Vote, Votes }
 import ./meeting { Motion }
 import ./mice { Friendships, Mouse }
@@ -38,11 +37,9 @@ pub fn predict(friendships: Friendships, on_hook: Mouse, waiting: [Mouse]) -> Mo
     }
 
     changed = endings[Int(newcomer)]
-    endings = arrays.map(endings, kept => if friendships.most_would_send(changed, kept) {
-      changed
-    } else {
-      kept
-    })
+    for edit ending in endings {
+      if friendships.most_would_send(changed, ending) { ending = changed }
+    }
   }
 
   endings[Int(on_hook)]
@@ -100,7 +97,7 @@ pub fn Forecast.shrewd_side(self, mouse: Mouse) -> Side {
 }
 
 pub fn Forecast.expected_votes(self) -> Votes {
-  arrays.map(Mouse.all, mouse => Vote { excuses: @shrewd_side(mouse) })
+  mice.per_mouse(mouse => Vote { excuses: @shrewd_side(mouse) })
 }
 
 pub fn Forecast.expected_tally(self) -> ballot.Tally { ballot.count(@expected_votes()) }

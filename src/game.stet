@@ -1,5 +1,4 @@
 // A whole game: who plays, whose turn it is to chair, and everyone's cheese and grief.
-import arrays
 import random
 import ./ballot { Cheese, Side, Tally, Vote, Votes }
 import ./computer { Larders }
@@ -87,8 +86,14 @@ spec fn prefers(friendships: Friendships, meeting: Meeting, mouse: Mouse, side: 
     <= friendships.grief(mouse, branch_ending(friendships, meeting, side.other()))
 }
 
-// If each mouse casts one vote for the ending it prefers, a side's support is the number of mice
-// that prefer its ending.
+// Each mouse casts just one vote, for the ending that it prefers.
+spec fn are_shrewd(friendships: Friendships, meeting: Meeting, votes: Votes) -> Bool {
+  every mouse: Mouse {
+    votes[Int(mouse)].extra == 0 and prefers(friendships, meeting, mouse, votes[Int(mouse)].excuses)
+  }
+}
+
+// With such votes, a side's support is the number of mice that prefer its ending.
 proof fn support_is_preference(
   friendships: Friendships,
   meeting: Meeting,
@@ -97,17 +102,13 @@ proof fn support_is_preference(
 ) {
   spec ending = branch_ending(friendships, meeting, side)
   spec other = branch_ending(friendships, meeting, side.other())
-  spec are_shrewd = every mouse: Mouse {
-    votes[Int(mouse)].extra == 0 and prefers(friendships, meeting, mouse, votes[Int(mouse)].excuses)
-  }
-
-  claim if are_shrewd and ending != other {
+  claim if are_shrewd(friendships, meeting, votes) and ending != other {
     ballot.support(votes, side) == Mouse.all.count(
       mouse => friendships.grief(mouse, ending) < friendships.grief(mouse, other)
     )
   }
 
-  if are_shrewd and ending != other {
+  if are_shrewd(friendships, meeting, votes) and ending != other {
     prove every mouse: Mouse {
       friendships.grief(mouse, ending) != friendships.grief(mouse, other)
     }
@@ -121,6 +122,26 @@ proof fn support_is_preference(
     prove every seat in 0..mouse_count { votes[seat].extra == 0 }
     prove ballot.support(votes, side) == votes.count(vote => vote.excuses == side)
   }
+}
+
+// So the branch with more support is the predicted one.
+proof fn winner_is_predicted(
+  friendships: Friendships,
+  meeting: Meeting,
+  votes: Votes,
+  winner: Side,
+) {
+  require meeting.waiting.size > 0
+
+  spec has_won =
+    (winner == :holder) == (ballot.support(votes, :holder) > ballot.support(votes, :newcomer))
+  claim if are_shrewd(friendships, meeting, votes) and has_won {
+    branch_ending(friendships, meeting, winner)
+      == reasoned_ending(friendships, meeting.on_hook, meeting.waiting)
+  }
+
+  support_is_preference(friendships, meeting, votes, :holder)
+  support_is_preference(friendships, meeting, votes, :newcomer)
 }
 
 // Holds the meeting's next ballot. Each human has to have given a vote that it can afford.
@@ -143,6 +164,10 @@ pub fn Game.hold_ballot(
     }
 
   claim meeting.waiting == (old meeting).waiting[1..]
+
+  // The record is of this ballot, since the minutes take their names and endings from it.
+  claim (old meeting).motion() == result.outlook.motion
+    and result.outlook.friendships == friendships
 
   // Each extra vote costs its buyer one cheese, and a human's vote is the one that it gave.
   claim every mouse: Mouse {
@@ -167,12 +192,7 @@ pub fn Game.hold_ballot(
   }
 
   // If the humans vote that way too, and nobody buys a vote, the predicted ending doesn't change.
-  spec is_as_predicted = every mouse: Mouse {
-    result.vote(mouse).extra == 0
-      and prefers(friendships, old meeting, mouse, result.vote(mouse).excuses)
-  }
-
-  claim if is_as_predicted {
+  claim if are_shrewd(friendships, old meeting, result.votes) {
     reasoned_ending(friendships, meeting.on_hook, meeting.waiting)
       == reasoned_ending(friendships, (old meeting).on_hook, (old meeting).waiting)
   }
@@ -181,9 +201,8 @@ pub fn Game.hold_ballot(
   votes = @gather_votes(outlook, answers)
   for seat, vote in votes { @larders[seat] -= vote.extra }
 
-  proof support_is_preference(friendships, meeting, votes, :holder)
-  proof support_is_preference(friendships, meeting, votes, :newcomer)
   tally = ballot.count(votes)
+  proof winner_is_predicted(friendships, meeting, votes, tally.excused())
   meeting.excuse(tally.excused())
   Ballot { outlook, votes, tally }
 }
@@ -199,7 +218,7 @@ fn Game.gather_votes(edit self, outlook: Forecast, answers: Answers) -> Votes {
   }
 
   is_last_night = @is_last_night()
-  arrays.map(Mouse.all, mouse => if @lineup.is_human(mouse) {
+  mice.per_mouse(mouse => if @lineup.is_human(mouse) {
     answers[Int(mouse)] else panic("a human wasn't asked to vote")
   } else {
     computer.vote(outlook, mouse, @larders, is_last_night, edit @whims)

@@ -12,6 +12,11 @@ pub table Mouse | title: Str {
 
 pub const mouse_count = 5
 
+// Makes an array with a value for each mouse, in the order of `Mouse.all`.
+pub fn per_mouse<T>(value: fn(Mouse) -> T) -> [T; mouse_count] {
+  [value(:acorn), value(:bramble), value(:clover), value(:dusty), value(:ember)]
+}
+
 // How much a mouse would hate to see another sent to bell the cat.
 pub type Grief = Int where 0 <= it <= own_grief
 

@@ -31,3 +31,5 @@ test "a mouse that nobody likes is a scapegoat" {
     [0, 1, 2, 3, 5],
   ]).has_scapegoat()
 }
+
+expect per_mouse(mouse => mouse) == Mouse.all and Mouse.all.size == mouse_count

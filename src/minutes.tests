@@ -1,4 +1,3 @@
-import arrays
 import ./ballot { Vote, Votes }
 import ./meeting { Motion }
 import ./samples
@@ -45,7 +44,7 @@ test "exactly the votes against feelings or interest are explained" (seed: u32, 
   friendships = samples.dealt(seed)
   outlook =
     Forecast(friendships, Motion { holder: :dusty, newcomer: :acorn, waiting: [:ember, :clover] })
-  text = report(held_with(outlook, arrays.map(sides, excuses => Vote { excuses })))
+  text = report(held_with(outlook, mice.per_mouse(mouse => Vote { excuses: sides[Int(mouse)] })))
   for seat, mouse in Mouse.all {
     (spared, left): (Mouse, Mouse) = if sides[seat] == :holder {
       (:dusty, :acorn)
