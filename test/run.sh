@@ -1,8 +1,35 @@
 #!/bin/sh
 set -e
-# Tests the output and exit codes of the built program, $PROGRAM. It runs in an empty folder.
+# Tests the built program, $PROGRAM. It runs in an empty folder.
 
 "$PROGRAM" --help | grep -q usage
 
-"$PROGRAM" --humans 0 --seed 1 > out
-test "$(grep -c 'must bell the cat' out)" = 6
+code=0
+"$PROGRAM" --humans 6 2> err || code=$?
+test "$code" = 2
+
+# A human plays a whole game, as README.md shows.
+printf '\n\n\n\ntry abcde\nedcba\n\n\n\n\n' | "$PROGRAM" --seed 3 --rounds 1 > out
+test "$(grep -c 'must bell the cat,' out)" = 2
+tail -n 1 out | grep -q win
+
+# A very long line is refused like any other, and the game goes on.
+{ head -c 10000000 /dev/zero | tr '\0' a; printf '\nc\n'; } | "$PROGRAM" --seed 3 > out
+test "$(grep -c 'is excused, and' out)" = 1
+
+# In 10,000 nights with five players, every printed tally adds up, and each night sends one mouse.
+"$PROGRAM" --humans 0 --rivals 5 --rounds 2000 --seed 1 > out
+test "$(grep -c 'must bell the cat,' out)" = 10000
+awk '
+  function check(    words, count, i, sum) {
+    count = split(line, words, /[ (),]+/)
+    for (i = 6; i <= count; i++) {
+      if (words[i] ~ /^[A-E]/) { sum++; mice++ }
+      if (words[i] ~ /^\+/) sum += substr(words[i], 2)
+    }
+    if (sum != words[5]) { print "wrong tally: " line; wrong = 1 }
+    line = ""
+  }
+  /^  To excuse/ || line != "" { line = line $0; if (line ~ /\)$/) check() }
+  END { exit wrong || mice != 10000 * 4 * 5 }
+' out
