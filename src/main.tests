@@ -108,7 +108,8 @@ test "quitting, or the end of the input, adjourns the game" with scenarios {
   with_tool(() => {
     expect play(each("c 1\nQuit\nc 1\n", "c 1\n", "c 1")).ends_with("""
       The mice adjourn, and the cat goes unbelled.
-      Acorn has 0 grief and 2 cheese. Bramble has 0 grief and 3 cheese.
+      Acorn has 0 grief and 2 cheese.
+      Bramble has 0 grief and 3 cheese.
 
       """)
   })

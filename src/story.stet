@@ -40,7 +40,7 @@ fn standings(state: Game) -> Text {
     "{player.title} has {state.grief(player)} grief and {state.cheese(player)} cheese."
   })
 
-  paragraph(scores.join(" "))
+  scores.join("\n")
 }
 
 pub fn agenda(chair: Mouse, order: Agenda) -> Text {
