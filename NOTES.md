@@ -18,3 +18,22 @@ SPEC.md is a short brief, so these are decisions that the owner may want to chan
 5. An extra vote costs one cheese, and nobody spends cheese that it doesn't have.
 6. Every surprising vote is explained, and no other vote is called a surprise.
 7. A line that the game can't accept costs me nothing: no vote, no cheese and no turn.
+
+## Other rules
+- Humans take the first seats, from Acorn on, and rivals the next. The other mice have no cheese.
+- In each round, the last player chairs first and Acorn chairs last.
+- Friendships are public and are dealt again each night. No deal has a mouse that would be sent
+  whatever the agenda.
+- If both branches are predicted to end the same way, a computer mouse excuses the candidate that it's
+  fonder of, and buys nothing.
+- A computer chair picks at random among the agendas that are predicted to grieve it least. It doesn't
+  try to hurt its rivals.
+- A computer player buys a random number of votes, from enough to win if nobody else buys to enough to
+  win whatever they buy. Until the last night, it spends at most one more than the grief at stake. If
+  it can't afford enough, it buys none.
+- A computer mouse never sees a human's vote before it casts its own. Humans who share a keyboard can
+  see each other's, unless they look away.
+- Players who tie for the least grief share the win. Leftover cheese is worth nothing.
+- A seed gives the same friendships however you play.
+- `quit` or the end of the input prints the scores, names no winner and exits with 0. A wrong option
+  exits with 2, and input that can't be read with 1.
