@@ -56,7 +56,6 @@ They don't foresee cheese, though. Lead them to a close ballot, and then buy it.
   from one ballot to the next, if everyone votes for the ending it prefers and nobody buys a vote.
 - A vote counts as surprising exactly when it goes against the voter's feelings, or for a predicted
   ending that the voter likes less.
-- Neither a computer's vote nor one that's read from a line buys more than the cheese it was told of.
 
 **Checked as the game runs:** nobody's cheese goes below zero, an agenda names each mouse once, and
 each mouse ranks all five with no ties and itself dearest.
