@@ -1,5 +1,6 @@
 // These tests run the real main on a simulated machine.
 import server/scenarios { becomes_true, run_command, start_command }
+import ./referee { Setup }
 
 fn with_tool(scene: fn()) { scenarios.run(main, autostart: false, scene) }
 
@@ -157,4 +158,12 @@ test "help lists the commands, and mice shows the table again" with scenarios {
     expect output.contains("leave the game") and output.count("Grief if we send:") == 2
     expect output.lines().all(line => line.size < 80)
   })
+}
+
+type Players = Int where 2 <= it <= 5
+
+test "the referee agrees with any game among computer mice" (players: Players, seed: u32)
+    with scenarios {
+  setup = Setup { humans: 0, players, rounds: 2, seed }
+  with_tool(() => referee.check_game(setup, play("", setup.options())))
 }

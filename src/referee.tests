@@ -1,0 +1,314 @@
+// Follows a whole game from what it printed, and checks it against the rules in README.md and
+// NOTES.md. It imports none of the game's code, so that a slip there can't be repeated here.
+
+// A mouse is its position in this list.
+const names: List<Text> = ["Acorn", "Bramble", "Clover", "Dusty", "Ember"]
+const seats: List<Int> = [0, 1, 2, 3, 4]
+
+pub data Setup { humans: Int, players: Int, rounds: Int, seed: u32 }
+
+pub fn Setup.options(self) -> Text {
+  "--humans {@humans} --rivals {@players - @humans} --rounds {@rounds} --seed {@seed}"
+}
+
+// The output, with each run of spaces and line breaks as one space, and how much has been read.
+type Transcript { text: Text, at: Int = 0 }
+
+fn Transcript.rest(self) -> Str { @text[@at..] }
+
+fn Transcript.hear(edit self, phrase: Str) {
+  expect @rest().first_bytes(phrase.size + 1) == "{phrase} "
+  @at += phrase.size + 1
+}
+
+// Passes over prose that states no fact about this game.
+fn Transcript.skip_past(edit self, phrase: Str) {
+  @at += @rest().find_bytes(phrase) else panic("the game never says: {phrase}")
+  @hear(phrase)
+}
+
+fn Transcript.word(edit self) -> Text {
+  word = copy @rest().cut(' ').0
+  @hear(word)
+  word.trim_chars(ascii_set(",."))
+}
+
+// What each mouse would feel tonight, if each were sent.
+type Night { griefs: List<List<Int>> }
+
+// Who goes, if everyone looks ahead. The mice that aren't yet excused are in the agenda's order.
+fn Night.ending(self, order: [Int]) -> Int {
+  if order.size == 1 { return order[0] }
+
+  @ending(without(order, @majority(order)))
+}
+
+fn without(order: [Int], excused: Int) -> List<Int> { order.filter(mouse => mouse != excused) }
+fn opponent(order: [Int], candidate: Int) -> Int { order[0] + order[1] - candidate }
+
+// The candidate that each mouse would excuse, for the better ending or else out of fondness.
+fn Night.shrewd_votes(self, order: [Int]) -> List<Int> {
+  (first, second) = (@ending(without(order, order[0])), @ending(without(order, order[1])))
+  @griefs.map(feels => {
+    prefers_first = if first == second {
+      feels[order[0]] > feels[order[1]]
+    } else {
+      feels[first] < feels[second]
+    }
+
+    if prefers_first { order[0] } else { order[1] }
+  })
+}
+
+fn Night.majority(self, order: [Int]) -> Int {
+  if @shrewd_votes(order).count(vote => vote == order[0]) >= 3 { order[0] } else { order[1] }
+}
+
+// The least grief that a chair can get from an agenda that starts this way.
+fn Night.least_grief(self, chair: Int, start: List<Int>) -> Int {
+  if start.size == 5 { return @griefs[chair][@ending(start)] }
+
+  seats
+      .filter(next => not start.has(next))
+      .map(next => @least_grief(chair, copy start + [next]))
+      .min()
+    else panic("a mouse is left")
+}
+
+data Cast { excuses: Int, bought: Int = 0 }
+
+fn total(votes: [Cast], candidate: Int) -> Int {
+  votes.filter(vote => vote.excuses == candidate).sum(vote => 1 + vote.bought)
+}
+
+fn winner(votes: [Cast], order: [Int]) -> Int {
+  if total(votes, order[0]) > total(votes, order[1]) { order[0] } else { order[1] }
+}
+
+fn named(mice: [Int]) -> List<Text> { mice.map(mouse => names[mouse]) }
+
+fn listed(items: [Text], conjunction: Str) -> Text {
+  last = items.size - 1
+  if last == 0 { items[0] } else { "{items[..last].join(", ")} {conjunction} {items[last]}" }
+}
+
+type Referee {
+  setup: Setup,
+  output: Transcript,
+  night: Night = Night { griefs: [] },
+  is_last_night: Bool = false,
+  cheese: [Int; 5] = [0; 5],
+  scores: [Int; 5] = [0; 5],
+}
+
+pub fn check_game(setup: Setup, stdout: Str) {
+  output = Transcript { text: stdout.words().list().join(" ") + " " }
+  var referee = Referee { setup, output }
+  referee.follow_game()
+  expect referee.output.rest() == ""
+}
+
+fn Referee.players(self) -> List<Int> { seats[..@setup.players] }
+
+fn Referee.follow_game(edit self) {
+  players = @players()
+    .map(seat => "{names[seat]} ({if seat < @setup.humans { "human" } else { "computer" }})")
+  @output.skip_past("The players are {listed(players, "and")}.")
+  @output.skip_past("after {@setup.rounds.with_noun("round", "rounds")} wins.")
+  @output.hear("The seed is {@setup.seed}.")
+
+  nights = @setup.rounds * @setup.players
+  for night in 0..nights {
+    for player in @players() {
+      @cheese[player] += if night == 0 { 3 } else { 1 }
+    }
+
+    @is_last_night = night == nights - 1
+    @follow_night(1 + night / @setup.players, @setup.players - 1 - night % @setup.players)
+  }
+
+  @output.hear("=== At last, the bell stays on ===")
+  @hear_standings()
+
+  least = @players().map(player => @scores[player]).min()
+  winners = named(@players().filter(player => @scores[player] == least))
+  @output.hear(
+    "{listed(winners, "and")} {if winners.size == 1 { "wins!" } else { "share the win." }}"
+  )
+}
+
+fn Referee.follow_night(edit self, round: Int, chair: Int) {
+  last = if @is_last_night { " (last night)" } else { "" }
+  @output.hear("=== Round {round} of {@setup.rounds}: {names[chair]} is in the chair{last} ===")
+  @night = @read_table()
+  @hear_standings()
+
+  var order = @computer_agenda(chair)
+  predicted = @night.ending(order)
+  while order.size > 1 { order = without(order, @follow_ballot(order)) }
+
+  sent = order[0]
+  @output.hear("{names[sent]} must bell the cat,")
+  @output.hear(
+    if sent == predicted {
+      "just as the agenda promised."
+    } else {
+      "though the agenda was expected to send {names[predicted]}."
+    }
+  )
+  @output.hear(names[sent])
+  @output.skip_past("Grief:")
+  @hear_griefs(sent)
+  for player in @players() { @scores[player] += @night.griefs[player][sent] }
+
+  if not @is_last_night {
+    @output.hear("{names[sent]} is home by dawn,")
+    @output.skip_past("friendships have changed.")
+  }
+}
+
+fn Referee.read_table(edit self) -> Night {
+  @output.hear("Grief if we send: {names.join(" ")}")
+  griefs = seats.map(mouse => {
+    @output.hear("{names[mouse]} feels")
+    feels = seats.map(_ => @output.word().to_int() else panic("a grief is a number"))
+    expect feels.sorted() == [0, 1, 2, 3, 5] and feels[mouse] == 5
+    feels
+  })
+
+  Night { griefs }
+}
+
+fn Referee.hear_standings(edit self) {
+  for player in @players() {
+    @output.hear("{names[player]} has {@scores[player]} grief and {@cheese[player]} cheese.")
+  }
+}
+
+fn Referee.hear_griefs(edit self, sent: Int) {
+  griefs = @players().map(player => "{names[player]} +{@night.griefs[player][sent]}")
+  @output.hear("{griefs.join(", ")}.")
+}
+
+fn Referee.computer_agenda(edit self, chair: Int) -> List<Int> {
+  @output.hear("{names[chair]} sets the agenda:")
+  order = seats.map(_ => names.find(@output.word()) else panic("an agenda names mice"))
+  expect order.sorted() == seats
+  expect @night.griefs[chair][@night.ending(order)] == @night.least_grief(chair, [])
+  order
+}
+
+// Returns the mouse that's excused.
+fn Referee.follow_ballot(edit self, order: [Int]) -> Int {
+  @output.hear("Ballot {6 - order.size} of 4: excuse {names[order[0]]} or {names[order[1]]}?")
+  @output.hear(
+    if order.size == 2 {
+      "The other one goes."
+    } else {
+      "Still to come: {named(order[2..]).join(", ")}."
+    }
+  )
+
+  votes = seats.map(mouse => @computer_vote(order, mouse))
+  for candidate in order[..2] { @hear_tally(votes, candidate) }
+
+  excused = winner(votes, order)
+  if total(votes, order[0]) == total(votes, order[1]) { @output.hear("A tie favors the newcomer.") }
+  @output.hear("{names[excused]} is excused, and {names[opponent(order, excused)]} is on the hook.")
+  for mouse, vote in votes {
+    @hear_any_surprise(order, mouse, vote.excuses)
+    @cheese[mouse] -= vote.bought
+    expect @cheese[mouse] >= 0
+  }
+
+  excused
+}
+
+// A bid is random, so this looks ahead to the tallies for it, and checks that it's allowed.
+fn Referee.computer_vote(self, order: [Int], mouse: Int) -> Cast {
+  tallies = @output.rest().cut_text("is on the hook.").0
+  bought = match tallies.cut_text("{names[mouse]} +").1 {
+    some(after) => after.cut(' ').0.to_int() else panic("a bid is a number")
+    none => 0
+  }
+
+  expect @allowed_bids(order, mouse).has(bought)
+  Cast { excuses: @night.shrewd_votes(order)[mouse], bought }
+}
+
+fn Referee.allowed_bids(self, order: [Int], mouse: Int) -> List<Int> {
+  sides = @night.shrewd_votes(order)
+  side = sides[mouse]
+  feels = @night.griefs[mouse]
+  stake = feels[@night.ending(without(order, opponent(order, side)))]
+    - feels[@night.ending(without(order, side))]
+  if stake == 0 { return [0] }
+
+  // Whether a bid wins, if the other side buys nothing or else all that it can.
+  var bids = List<Int>()
+  for bid in 0..=@cheese[mouse] {
+    if bid > stake + 1 and not @is_last_night { break }
+
+    var votes = sides.map(excuses => Cast { excuses })
+    votes[mouse].bought = bid
+    if winner(votes, order) != side { continue }
+
+    for other in seats.filter(other => sides[other] != side) {
+      votes[other].bought = @cheese[other]
+    }
+
+    is_sure = winner(votes, order) == side
+    bids.push(bid)
+    if is_sure { break }
+  }
+
+  if bids.is_empty() { [0] } else { bids }
+}
+
+fn Referee.hear_tally(edit self, votes: [Cast], candidate: Int) {
+  voters = seats.filter(mouse => votes[mouse].excuses == candidate).map(mouse => {
+    bought = votes[mouse].bought
+    if bought == 0 { names[mouse] } else { "{names[mouse]} +{bought} bought" }
+  })
+
+  who = if voters.is_empty() { "nobody" } else { voters.join(", ") }
+  @output.hear("To excuse {names[candidate]}: {total(votes, candidate)} ({who})")
+}
+
+fn Referee.hear_any_surprise(edit self, order: [Int], mouse: Int, backed: Int) {
+  feels = @night.griefs[mouse]
+  opposed = opponent(order, backed)
+  sent = @night.ending(without(order, backed))
+  otherwise = @night.ending(without(order, opposed))
+  is_heartfelt = feels[backed] > feels[opposed]
+  if is_heartfelt and feels[sent] <= feels[otherwise] { return }
+
+  vote = "votes to excuse {if backed == mouse { "itself" } else { names[backed] }}"
+  @output.hear("! {names[mouse]}")
+  if is_heartfelt {
+    @output.hear("follows its heart and {vote}, despite a worse ending.")
+  } else {
+    feeling = if opposed == mouse {
+      "would love to be excused"
+    } else {
+      "is fonder of {names[opposed]}"
+    }
+
+    gain = if feels[sent] < feels[otherwise] {
+      "for a better ending"
+    } else {
+      "with no gain in sight"
+    }
+
+    @output.hear("{feeling}, but {vote} {gain}.")
+  }
+
+  taken = "{names[sent]} (grief {feels[sent]})"
+  @output.hear(
+    if sent == otherwise {
+      "Either way should send {taken}."
+    } else {
+      "This way should send {taken}, and the other would send {names[otherwise]} (grief {feels[otherwise]})."
+    }
+  )
+}
