@@ -160,10 +160,36 @@ test "help lists the commands, and mice shows the table again" with scenarios {
   })
 }
 
+fn refereed(setup: Setup, typed: [referee.Line]) -> referee.Outcome {
+  output = play(typed.map(line => "{line.text()}\n").join(""), setup.options())
+  expect output.lines().all(line => line.size < 80)
+  referee.check_game(setup, typed, output)
+}
+
 type Players = Int where 2 <= it <= 5
 
 test "the referee agrees with any game among computer mice" (players: Players, seed: u32)
     with scenarios {
-  setup = Setup { humans: 0, players, rounds: 2, seed }
-  with_tool(() => referee.check_game(setup, play("", setup.options())))
+  with_tool(() => {
+    expect refereed(Setup { humans: 0, players, rounds: 2, seed }, []) == :finished
+  })
+}
+
+test "the referee agrees with a game for each lineup that has humans" with scenarios {
+  players = each(2..6)
+  humans = each(1..players + 1)
+  seed = u32(10 * players + humans)
+  with_tool(() => {
+    expect refereed(Setup { humans, players, rounds: 2, seed }, referee.random_lines(seed, 1000))
+      == :finished
+  })
+}
+
+test "the referee agrees with a game whose input may end at any question" (
+  lineup: Lineup,
+  seed: u32,
+  lines: u8,
+) with scenarios {
+  setup = Setup { humans: lineup.humans, players: lineup.humans + lineup.rivals, rounds: 1, seed }
+  with_tool(() => { _ = refereed(setup, referee.random_lines(seed, lines)) })
 }

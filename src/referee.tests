@@ -1,5 +1,6 @@
 // Follows a whole game from what it printed, and checks it against the rules in README.md and
 // NOTES.md. It imports none of the game's code, so that a slip there can't be repeated here.
+import random
 
 // A mouse is its position in this list.
 const names: List<Text> = ["Acorn", "Bramble", "Clover", "Dusty", "Ember"]
@@ -9,6 +10,49 @@ pub data Setup { humans: Int, players: Int, rounds: Int, seed: u32 }
 
 pub fn Setup.options(self) -> Text {
   "--humans {@humans} --rivals {@players - @humans} --rounds {@rounds} --seed {@seed}"
+}
+
+// What a human types. Any line can come at any question, so many are refused.
+pub type Line = move(Move) | trial(Move) | mice | help | nonsense
+pub type Move = enter | vote(Cast) | agenda(List<Int>)
+pub data Cast { excuses: Int, bought: Int = 0 }
+
+pub fn Line.text(self) -> Text {
+  match self {
+    :move(move) => move.text()
+    :trial(move) => "try {move.text()}"
+    :mice => "mice"
+    :help => "help"
+    :nonsense => "squeak"
+  }
+}
+
+fn Move.text(self) -> Text {
+  match self {
+    :enter => ""
+    :vote(vote) => "{names[vote.excuses]} {vote.bought}"
+    :agenda(order) => named(order).join(" ")
+  }
+}
+
+pub fn random_lines(seed: u32, count: Size) -> List<Line> {
+  var rng = random.new(seed)
+  List.filled_by(count, _ => {
+    move: Move = match rng.below(6) {
+      0 => :enter
+      1 => :agenda(rng.sample(seats, 5))
+      2 | 3 => :vote(Cast { excuses: rng.below(5) })
+      else => :vote(Cast { excuses: rng.below(5), bought: rng.between(1, 4) })
+    }
+
+    match rng.below(30) {
+      0 => :mice
+      1 => :help
+      2 => :nonsense
+      3..=6 => :trial(move)
+      else => :move(move)
+    }
+  })
 }
 
 // The output, with each run of spaces and line breaks as one space, and how much has been read.
@@ -75,8 +119,6 @@ fn Night.least_grief(self, chair: Int, start: List<Int>) -> Int {
     else panic("a mouse is left")
 }
 
-data Cast { excuses: Int, bought: Int = 0 }
-
 fn total(votes: [Cast], candidate: Int) -> Int {
   votes.filter(vote => vote.excuses == candidate).sum(vote => 1 + vote.bought)
 }
@@ -95,17 +137,27 @@ fn listed(items: [Text], conjunction: Str) -> Text {
 type Referee {
   setup: Setup,
   output: Transcript,
+  unread: List<Line>,  // the next is last
   night: Night = Night { griefs: [] },
   is_last_night: Bool = false,
   cheese: [Int; 5] = [0; 5],
   scores: [Int; 5] = [0; 5],
 }
 
-pub fn check_game(setup: Setup, stdout: Str) {
+pub type Outcome = finished | adjourned
+type InputEnded {}
+
+pub fn check_game(setup: Setup, typed: [Line], stdout: Str) -> Outcome {
   output = Transcript { text: stdout.words().list().join(" ") + " " }
-  var referee = Referee { setup, output }
-  referee.follow_game()
+  var referee = Referee { setup, output, unread: typed.reversed() }, outcome = Outcome.finished
+  referee.follow_game() catch InputEnded {} {
+    referee.output.hear("The mice adjourn, and the cat goes unbelled.")
+    referee.hear_standings()
+    outcome = :adjourned
+  }
+
   expect referee.output.rest() == ""
+  outcome
 }
 
 fn Referee.players(self) -> List<Int> { seats[..@setup.players] }
@@ -116,6 +168,7 @@ fn Referee.follow_game(edit self) {
   @output.skip_past("The players are {listed(players, "and")}.")
   @output.skip_past("after {@setup.rounds.with_noun("round", "rounds")} wins.")
   @output.hear("The seed is {@setup.seed}.")
+  if @setup.humans > 0 { @output.skip_past("to see what you can say.") }
 
   nights = @setup.rounds * @setup.players
   for night in 0..nights {
@@ -143,7 +196,7 @@ fn Referee.follow_night(edit self, round: Int, chair: Int) {
   @night = @read_table()
   @hear_standings()
 
-  var order = @computer_agenda(chair)
+  var order = if chair < @setup.humans { @human_agenda(chair) } else { @computer_agenda(chair) }
   predicted = @night.ending(order)
   while order.size > 1 { order = without(order, @follow_ballot(order)) }
 
@@ -209,7 +262,12 @@ fn Referee.follow_ballot(edit self, order: [Int]) -> Int {
     }
   )
 
-  votes = seats.map(mouse => @computer_vote(order, mouse))
+  votes = seats.map(mouse => if mouse < @setup.humans {
+    @human_vote(order, mouse)
+  } else {
+    @computer_vote(order, mouse)
+  })
+
   for candidate in order[..2] { @hear_tally(votes, candidate) }
 
   excused = winner(votes, order)
@@ -311,4 +369,106 @@ fn Referee.hear_any_surprise(edit self, order: [Int], mouse: Int, backed: Int) {
       "This way should send {taken}, and the other would send {names[otherwise]} (grief {feels[otherwise]})."
     }
   )
+}
+
+const unknown_mouse = "I don't know that mouse. Type \"help\" to see what you can say."
+
+// Follows a question until it gets a move, and says whether that's only a trial.
+fn Referee.next_move(edit self, question: Str) -> (Move, Bool) {
+  loop {
+    @output.hear(question)
+    match @unread.pop() else fail InputEnded {} {
+      :move(move) => return (move, false)
+      :trial(move) => return (move, true)
+      :nonsense => @output.hear(unknown_mouse)
+      :help => @output.skip_past("quit leave the game")
+      :mice => {
+        expect @read_table() == @night
+        @hear_standings()
+      }
+    }
+  }
+}
+
+fn Referee.human_agenda(edit self, chair: Int) -> List<Int> {
+  @output.hear("In a last ballot:")
+  for sent in seats {
+    spared = seats.filter(other => other != sent and @night.ending([sent, other]) == sent)
+    @output.hear(names[sent])
+    @output.hear(
+      if spared.is_empty() {
+        "would always be excused"
+      } else {
+        "would go in place of {listed(named(spared), "or")}"
+      }
+    )
+  }
+
+  question = "> {names[chair]}, put the five mice in order, as in \"c a e b d\". "
+    + "To see how an order would go, begin with \"try\"."
+  loop {
+    match @next_move(question) {
+      (:enter, _) =>
+        @output.hear("An agenda names each of the five mice once, as in \"a b c d e\".")
+      (:vote(_), _) => @output.hear(unknown_mouse)
+      (:agenda(order), true) => @hear_rehearsal(order)
+      (:agenda(order), false) => {
+        @output.hear("{names[chair]} sets the agenda: {named(order).join(", ")}.")
+        return order
+      }
+    }
+  }
+}
+
+fn Referee.human_vote(edit self, order: [Int], voter: Int) -> Cast {
+  sides = @night.shrewd_votes(order)
+  for candidate in order[..2] {
+    allies = without(seats, voter).count(mouse => sides[mouse] == candidate)
+    company = if allies == 0 { "alone" } else { "with {allies.with_noun("other", "others")}" }
+    sent = @night.ending(without(order, candidate))
+    @output.hear("Excuse {names[candidate]}, likely {company}:")
+    @output.hear("{names[sent]} should go (grief {@night.griefs[voter][sent]} for you).")
+  }
+
+  advised = names[sides[voter]]
+  offer = if @cheese[voter] == 0 {
+    "You have no cheese."
+  } else {
+    "You have {@cheese[voter]} cheese: \"{advised[..1].lower_ascii()} 1\" buys 1 extra vote. "
+      + "A tie excuses {names[order[1]]}."
+  }
+
+  question = "> {names[voter]}, whom do you excuse? Enter alone means {advised}. {offer}"
+  loop {
+    match @next_move(question) {
+      (:enter, false) => return Cast { excuses: sides[voter] }
+      (:enter, true) => @hear_rehearsal(order)
+      (:agenda(_), _) =>
+        @output.hear("Name one mouse to excuse, and then any number of votes to buy.")
+      (:vote(vote), _) if not order[..2].has(vote.excuses) =>
+        @output.hear("That mouse isn't in this ballot.")
+      (:vote(vote), _) if vote.bought > @cheese[voter] =>
+        @output.hear("You don't have that much cheese.")
+      (:vote(vote), false) => return vote
+      (:vote(vote), true) => {
+        @output.hear("Suppose that {names[vote.excuses]} is excused.")
+        @hear_rehearsal(without(order, vote.excuses))
+      }
+    }
+  }
+}
+
+fn Referee.hear_rehearsal(edit self, start: [Int]) {
+  @output.hear("If everyone looks ahead, and nobody buys a vote:")
+  var order = copy start
+  while order.size > 1 {
+    excused = @night.majority(order)
+    votes = @night.shrewd_votes(order).count(vote => vote == excused)
+    @output.hear("{names[order[0]]} or {names[order[1]]}:")
+    @output.hear("{names[excused]} is excused, {votes} to {5 - votes}.")
+    order = without(order, excused)
+  }
+
+  @output.hear("{names[order[0]]} goes. Grief:")
+  @hear_griefs(order[0])
 }
