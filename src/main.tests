@@ -160,8 +160,10 @@ test "help lists the commands, and mice shows the table again" with scenarios {
   })
 }
 
+fn input_of(typed: [referee.Line]) -> Text { typed.map(line => "{line.text()}\n").join("") }
+
 fn refereed(setup: Setup, typed: [referee.Line]) -> referee.Outcome {
-  output = play(typed.map(line => "{line.text()}\n").join(""), setup.options())
+  output = play(input_of(typed), setup.options())
   expect output.lines().all(line => line.size < 80)
   referee.check_game(setup, typed, output)
 }
@@ -192,4 +194,53 @@ test "the referee agrees with a game whose input may end at any question" (
 ) with scenarios {
   setup = Setup { humans: lineup.humans, players: lineup.humans + lineup.rivals, rounds: 1, seed }
   with_tool(() => { _ = refereed(setup, referee.random_lines(seed, lines)) })
+}
+
+test "the defaults are one human, three rounds and just enough rivals" with scenarios {
+  (options, humans, players) = each(
+    ("", 1, 2),
+    ("--humans 0", 0, 2),
+    ("--humans 2", 2, 2),
+    ("--humans 4", 4, 4),
+    ("--rivals 3", 1, 4),
+  )
+  with_tool(() => {
+    setup = Setup { humans, players, rounds: 3, seed: 7 }
+    expect play("", "{options} --seed 7") == play("", setup.options())
+  })
+}
+
+fn printed_seed(output: Str) -> Text {
+  after = output.replace("\n", " ").cut_text("The seed is ").1 else panic("the seed is printed")
+  after.cut('.').0
+}
+
+test "a game with no seed picks a new one, and prints it so that it can be played again"
+    with scenarios {
+  with_tool(() => {
+    first = play("", "--humans 0")
+    expect play("", "--humans 0 --seed {printed_seed(first)}") == first
+    expect printed_seed(play("", "--humans 0")) != printed_seed(first)
+  })
+}
+
+fn tables(output: Str) -> List<Text> {
+  output.lines().filter(line => line.contains(" feels ")).map(line => "{line}")
+}
+
+test "a seed gives the same friendships however you play" (seed: u32) with scenarios {
+  with_tool(() => {
+    typed = referee.random_lines(seed, 400).filter(line => line is not :mice)
+    played = play(input_of(typed), "--humans 1 --rounds 2 --seed {seed}")
+    watched = play("", "--humans 0 --rivals 4 --rounds 1 --seed {seed}")
+    expect tables(played).size == 20 and tables(played) == tables(watched)
+  })
+}
+
+test "a question mark asks for help, which gives the cheese that's really handed out"
+    with scenarios {
+  with_tool(() => {
+    expect play("?\n") == play("help\n")
+    expect play("?\n").count("Players start with 3 cheese, and get 1 more each later night.") == 2
+  })
 }

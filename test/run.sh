@@ -8,6 +8,13 @@ code=0
 "$PROGRAM" --humans 6 2> err || code=$?
 test "$code" = 2
 
+# Input that can't be read is an error, and isn't taken for the end of the input.
+code=0
+"$PROGRAM" --seed 3 < . > out 2> err || code=$?
+test "$code" = 1
+grep -q '^bell: ' err
+test "$(grep -c adjourn out)" = 0
+
 # A human plays a whole game, as README.md shows.
 printf '\n\n\n\ntry abcde\nedcba\n\n\n\n\n' | "$PROGRAM" --seed 3 --rounds 1 > out
 test "$(grep -c 'must bell the cat,' out)" = 2
