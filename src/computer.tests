@@ -62,3 +62,11 @@ test "nobody buys a vote when both branches end the same way" (mouse: Mouse) {
   motion = Motion { holder: :clover, newcomer: :dusty, waiting: [:bramble] }
   expect bids(motion, mouse, [9; 5], is_last_night: true) == [0]
 }
+
+test "a chair varies its agenda, among all that suit it best" {
+  var rng = random.new(1), seen = Set<Agenda>()
+  circle = samples.circle()
+  for _ in 0..200 { seen.add(arrange(circle, :acorn, edit rng)) }
+
+  expect seen == Set.of(meeting.agendas.filter(agenda => sent_by(circle, agenda) == :bramble))
+}

@@ -29,10 +29,16 @@ test "the player with the least grief leads, and a tie is shared" {
   expect game.leaders() == [:acorn, :bramble]
 }
 
-test "cheese overturns the last ballot, and each buyer pays for its own votes" {
-  var game = Game(duel, 1, 7), meeting = Meeting([:acorn, :bramble, :dusty, :ember, :clover])
-  _ = game.begin_night()
+// A last ballot. In the circle, Acorn and Bramble would excuse Acorn, and the other three Clover.
+fn close_ballot() -> Meeting {
+  var meeting = Meeting([:acorn, :bramble, :dusty, :ember, :clover])
   for _ in 0..3 { meeting.excuse(:newcomer) }
+  meeting
+}
+
+test "cheese overturns the last ballot, and each buyer pays for its own votes" {
+  var game = Game(duel, 1, 7), meeting = close_ballot()
+  _ = game.begin_night()
 
   answers: Answers = [Vote { excuses: :holder, extra: 1 }, none, none, none, none]
   held = game.hold_ballot(samples.circle(), edit meeting, answers)
@@ -63,4 +69,40 @@ test "any night ends with one mouse chosen, and all the cheese accounted for" (
 
   expect meeting.chosen() is not none and meeting.excused.size == 4
   expect bought + game.larders.sum() == 3 * (lineup.humans + lineup.rivals)
+}
+
+test "a computer player saves its cheese until the very last night" {
+  // Bramble stands to gain 3, so it would spend 4. It takes 11 to be sure of outbidding Clover.
+  var highest_bids = [0; 6]
+  for seed in 0..100 {
+    var game = Game(Lineup { humans: 1, rivals: 2 }, 2, u64(seed))
+    for edit highest in highest_bids {
+      game.larders = [0, 9, 9, 0, 0]
+      var meeting = close_ballot()
+      held = game.hold_ballot(samples.circle(), edit meeting, [Vote { excuses: :holder }; 5])
+      highest = max(highest, held.vote(:bramble).extra)
+      game.end_night(samples.circle(), meeting.on_hook)
+    }
+  }
+
+  expect highest_bids == [4, 4, 4, 4, 4, 9]
+}
+
+test "what the humans answer makes no difference to a computer's vote" (
+  seed: u64,
+  wishes: [(Side, u8); 2],
+) {
+  var game = Game(Lineup { humans: 2, rivals: 3 }, 1, seed)
+  game.larders = [9; 5]
+  friendships = mice.deal(edit game.deals)
+  var meeting = Meeting(game.computer_agenda(friendships))
+  var answers: Answers = [none; 5]
+  for seat, (excuses, extra) in wishes { answers[seat] = Vote { excuses, extra: Int(extra) % 3 } }
+
+  while meeting.chosen() is none {
+    var other_game = copy game, other_meeting = copy meeting
+    other = other_game.hold_ballot(friendships, edit other_meeting, [Vote { excuses: :holder }; 5])
+    held = game.hold_ballot(friendships, edit meeting, answers)
+    expect held.votes[2..] == other.votes[2..]
+  }
 }
