@@ -21,9 +21,19 @@ pub fn is_playable(humans: Seats, rivals: Seats) -> Bool {
   min_players <= humans + rivals <= mouse_count
 }
 
-pub fn Lineup.is_human(self, mouse: Mouse) -> Bool { Int(mouse) < @humans }
+pub fn Lineup.is_human(self, mouse: Mouse) -> Bool {
+  claim result == Mouse.all[..@humans].has(mouse)
+
+  Int(mouse) < @humans
+}
+
 pub fn Lineup.is_player(self, mouse: Mouse) -> Bool { Int(mouse) < @humans + @rivals }
-pub fn Lineup.players(self) -> List<Mouse> { Mouse.all.filter(mouse => @is_player(mouse)) }
+
+pub fn Lineup.players(self) -> List<Mouse> {
+  claim result == Mouse.all[..@humans + @rivals]
+
+  Mouse.all.filter(mouse => @is_player(mouse))
+}
 
 // In a round, each player chairs one night.
 pub type Rounds = Int where it >= 1
@@ -47,23 +57,63 @@ pub type Game {
   deals: random.Rng,
   whims: random.Rng,
 }
+  claim @turn < @lineup.humans + @lineup.rivals
+
+  // A mouse that isn't a player never has cheese, so it can't buy a vote.
+  claim every mouse: Mouse { @lineup.is_player(mouse) or @larders[Int(mouse)] == 0 }
+
+// How many nights have ended.
+pub spec fn Game.nights_played(self) -> Int {
+  (@round - 1) * (@lineup.humans + @lineup.rivals) + @turn
+}
+
+// How many are still to end, counting tonight. Each player chairs one in each round.
+pub spec fn Game.nights_left(self) -> Int {
+  @rounds * (@lineup.humans + @lineup.rivals) - @nights_played()
+}
 
 pub fn Game.new(lineup: Lineup, rounds: Rounds, seed: u64) -> Game {
+  claim result.lineup == lineup and result.rounds == rounds and result.nights_played() == 0
+  claim every mouse: Mouse { result.cheese(mouse) == 0 and result.grief(mouse) == 0 }
+
   Game { lineup, rounds, deals: random.stream(seed, 0), whims: random.stream(seed, 1) }
 }
 
 pub fn Game.cheese(self, mouse: Mouse) -> Cheese { @larders[Int(mouse)] }
 pub fn Game.grief(self, mouse: Mouse) -> Int { @griefs[Int(mouse)] }
-pub fn Game.is_over(self) -> Bool { @round > @rounds }
+
+pub fn Game.is_over(self) -> Bool {
+  claim result == (@nights_left() <= 0)
+
+  @round > @rounds
+}
 
 // The last player chairs first, so that a newcomer sees a meeting before arranging one.
-pub fn Game.chair(self) -> Mouse { @lineup.players().reversed()[@turn] }
+pub fn Game.chair(self) -> Mouse {
+  spec players = @lineup.humans + @lineup.rivals
+  claim Int(result) == players - 1 - @nights_played().floor_mod(players)
+
+  @lineup.players().reversed()[@turn]
+}
 
 fn Game.is_last_turn(self) -> Bool { @turn + 1 == @lineup.players().size }
-pub fn Game.is_last_night(self) -> Bool { @round == @rounds and @is_last_turn() }
+
+pub fn Game.is_last_night(self) -> Bool {
+  claim result == (@nights_left() == 1)
+
+  @round == @rounds and @is_last_turn()
+}
 
 // Gives the players their cheese, and deals the night's friendships.
 pub fn Game.begin_night(edit self) -> Friendships {
+  // Each player gets 3 cheese on the first night and 1 on each later one, and keeps what it had.
+  claim every mouse: Mouse {
+    @cheese(mouse) - (old self).cheese(mouse)
+      == if not @lineup.is_player(mouse) { 0 } else if @nights_played() == 0 { 3 } else { 1 }
+  }
+
+  claim identical(self, Game { ..old self, larders: @larders, deals: @deals })
+
   ration = if @round == 1 and @turn == 0 { starting_cheese } else { nightly_cheese }
   for player in @lineup.players() { @larders[Int(player)] += ration }
 
@@ -178,6 +228,9 @@ pub fn Game.hold_ballot(
     if @lineup.is_human(mouse) { answers[Int(mouse)] == result.vote(mouse) }
   }
 
+  // A ballot changes no score, turn or deal.
+  claim identical(self, Game { ..old self, larders: @larders, whims: @whims })
+
   // A computer mouse votes for the branch whose predicted ending it prefers.
   claim every mouse: Mouse {
     @lineup.is_human(mouse) or prefers(friendships, old meeting, mouse, result.vote(mouse).excuses)
@@ -227,6 +280,13 @@ fn Game.gather_votes(edit self, outlook: Forecast, answers: Answers) -> Votes {
 
 // Everyone grieves for the mouse that was sent, and the chair passes on.
 pub fn Game.end_night(edit self, friendships: Friendships, sent: Mouse) {
+  claim every mouse: Mouse {
+    @grief(mouse) == (old self).grief(mouse) + friendships.grief(mouse, sent)
+  }
+
+  claim @nights_played() == (old self).nights_played() + 1
+  claim identical(self, Game { ..old self, round: @round, turn: @turn, griefs: @griefs })
+
   for mouse in Mouse.all { @griefs[Int(mouse)] += friendships.grief(mouse, sent) }
 
   if @is_last_turn() {
@@ -239,6 +299,17 @@ pub fn Game.end_night(edit self, friendships: Friendships, sent: Mouse) {
 
 // The players with the least grief.
 pub fn Game.leaders(self) -> List<Mouse> {
+  claim every mouse: Mouse {
+    result.has(mouse)
+      == (@lineup.is_player(mouse) and every other: Mouse {
+        if @lineup.is_player(other) { @grief(mouse) <= @grief(other) }
+      })
+  }
+
+  // Somebody always wins, and nobody is named twice.
+  claim not result.is_empty()
+  claim every mouse: Mouse { result.count(each => each == mouse) <= 1 }
+
   players = @lineup.players()
   players.filter(player => players.all(other => @grief(player) <= @grief(other)))
 }
