@@ -1,20 +1,54 @@
 // How a computer mouse arranges an agenda, votes and spends its cheese.
 import random
 import ./ballot { Cheese, Vote }
-import ./forecast { Forecast }
+import ./forecast { Forecast, reasoned_ending }
 import ./meeting { Agenda }
 import ./mice { Friendships, Mouse, mouse_count }
 
 // Each mouse's cheese, in the order of `Mouse.all`.
 pub type Larders = [Cheese; mouse_count]
 
+// No listed agenda has a predicted ending that would grieve the chair less than this one's.
+pub spec fn suits_best(friendships: Friendships, chair: Mouse, agenda: Agenda) -> Bool {
+  every other in meeting.agendas {
+    friendships.grief(chair, reasoned_ending(friendships, agenda[0], agenda[1..]))
+      <= friendships.grief(chair, reasoned_ending(friendships, other[0], other[1..]))
+  }
+}
+
 // Picks at random among the agendas whose predicted ending grieves the chair least.
 pub fn arrange(friendships: Friendships, chair: Mouse, edit rng: random.Rng) -> Agenda {
+  claim suits_best(friendships, chair, result)
+
   var agendas = copy meeting.agendas
   rng.shuffle(edit agendas)
   agendas.min_by(
     agenda => friendships.grief(chair, forecast.predict(friendships, agenda[0], agenda[1..]))
   ) else panic("there is always an agenda")
+}
+
+// With something at stake, a bid is from what wins if nobody else buys to what wins whatever they
+// buy. A mouse that can't or won't spend enough to win buys nothing.
+pub spec fn is_sensible_bid(
+  outlook: Forecast,
+  mouse: Mouse,
+  larders: Larders,
+  is_last_night: Bool,
+  bid: Int,
+) -> Bool {
+  side = outlook.shrewd_side(mouse)
+  stake = outlook.grief(mouse, side.other()) - outlook.grief(mouse, side)
+  allies = Mouse.all.count(other => outlook.shrewd_side(other) == side)
+  needed = (mouse_count - allies) - allies + Int(side == :holder)
+  against =
+    Mouse.all.sum(other => if outlook.shrewd_side(other) == side { 0 } else { larders[Int(other)] })
+  can_spend = bid <= larders[Int(mouse)] and (is_last_night or bid <= stake + 1)
+  can_win = needed <= larders[Int(mouse)] and (is_last_night or needed <= stake + 1)
+  if stake > 0 and can_win {
+    can_spend and needed <= bid <= max(needed + against, 0)
+  } else {
+    bid == 0
+  }
 }
 
 pub fn vote(
@@ -26,6 +60,7 @@ pub fn vote(
 ) -> Vote {
   claim result.excuses == outlook.shrewd_side(mouse)
   claim result.extra <= larders[Int(mouse)]
+  claim is_sensible_bid(outlook, mouse, larders, is_last_night, result.extra)
 
   side = outlook.shrewd_side(mouse)
   stake = outlook.grief(mouse, side.other()) - outlook.grief(mouse, side)
@@ -40,6 +75,14 @@ pub fn vote(
   shortfall = outlook.expected_tally().shortfall(side)
   opposing_cheese =
     Mouse.all.filter(other => outlook.shrewd_side(other) != side).sum(other => larders[Int(other)])
+  prove opposing_cheese == Mouse.all.sum(other => if outlook.shrewd_side(other) == side {
+    0
+  } else {
+    larders[Int(other)]
+  })
+
+  spec allies = Mouse.all.count(other => outlook.shrewd_side(other) == side)
+  prove shortfall == (mouse_count - allies) - allies + Int(side == :holder)
   lowest = max(shortfall, 0)
   highest = min(shortfall + opposing_cheese, budget)
   Vote { excuses: side, extra: if lowest <= highest { rng.between(lowest, highest) } else { 0 } }

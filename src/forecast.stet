@@ -100,4 +100,9 @@ pub fn Forecast.expected_votes(self) -> Votes {
   mice.per_mouse(mouse => Vote { excuses: @shrewd_side(mouse) })
 }
 
-pub fn Forecast.expected_tally(self) -> ballot.Tally { ballot.count(@expected_votes()) }
+pub fn Forecast.expected_tally(self) -> ballot.Tally {
+  claim result.holder == Mouse.all.count(mouse => @shrewd_side(mouse) == :holder)
+  claim result.newcomer == Mouse.all.count(mouse => @shrewd_side(mouse) == :newcomer)
+
+  ballot.count(@expected_votes())
+}

@@ -121,6 +121,9 @@ pub fn Game.begin_night(edit self) -> Friendships {
 }
 
 pub fn Game.computer_agenda(edit self, friendships: Friendships) -> Agenda {
+  claim computer.suits_best(friendships, @chair(), result)
+  claim identical(self, Game { ..old self, whims: @whims })
+
   computer.arrange(friendships, @chair(), edit @whims)
 }
 
@@ -244,6 +247,18 @@ pub fn Game.hold_ballot(
     }
   }
 
+  // It bids from its own larder, and holds some back on every night but the game's last.
+  claim every mouse: Mouse {
+    @lineup.is_human(mouse)
+      or computer.is_sensible_bid(
+        result.outlook,
+        mouse,
+        old @larders,
+        @nights_left() == 1,
+        result.vote(mouse).extra,
+      )
+  }
+
   // If the humans vote that way too, and nobody buys a vote, the predicted ending doesn't change.
   claim if are_shrewd(friendships, old meeting, result.votes) {
     reasoned_ending(friendships, meeting.on_hook, meeting.waiting)
@@ -267,6 +282,13 @@ fn Game.gather_votes(edit self, outlook: Forecast, answers: Answers) -> Votes {
       answers[Int(mouse)] == result[Int(mouse)]
     } else {
       result[Int(mouse)].excuses == outlook.shrewd_side(mouse)
+        and computer.is_sensible_bid(
+          outlook,
+          mouse,
+          @larders,
+          @nights_left() == 1,
+          result[Int(mouse)].extra,
+        )
     }
   }
 
