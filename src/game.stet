@@ -197,13 +197,24 @@ proof fn winner_is_predicted(
   support_is_preference(friendships, meeting, votes, :newcomer)
 }
 
-// Holds the meeting's next ballot. Each human has to have given a vote that it can afford.
+// Each human has given a vote that it can afford.
+pub spec fn Game.can_accept(self, answers: Answers) -> Bool {
+  every mouse: Mouse {
+    if @lineup.is_human(mouse) {
+      answers[Int(mouse)] is some(vote) and vote.extra <= @cheese(mouse)
+    }
+  }
+}
+
+// Holds the meeting's next ballot.
 pub fn Game.hold_ballot(
   edit self,
   friendships: Friendships,
   edit meeting: Meeting,
   answers: Answers,
 ) -> Ballot {
+  proved require not meeting.waiting.is_empty() and @can_accept(answers)
+
   // The tally is the mice voting plus the votes paid for, and the candidate with more is excused.
   claim result.tally.holder == ballot.support(result.votes, :holder)
   claim result.tally.newcomer == ballot.support(result.votes, :newcomer)
@@ -267,6 +278,9 @@ pub fn Game.hold_ballot(
 
   outlook = Forecast(friendships, meeting.motion() else panic("the meeting is over"))
   votes = @gather_votes(outlook, answers)
+
+  // Nobody overspends. A claim wouldn't show that, since it leaves out calls that panic.
+  prove every seat in 0..mouse_count { votes[seat].extra <= @larders[seat] }
   for seat, vote in votes { @larders[seat] -= vote.extra }
 
   tally = ballot.count(votes)

@@ -33,6 +33,20 @@ pub fn play(state: Game, seed: u64) {
 }
 
 fn Session.play_night(edit self) {
+  // A night has four ballots, and then the chair passes on.
+  claim if succeeds {
+    Game.hold_ballot.calls.size == 4 and @state.nights_played() == (old @state).nights_played() + 1
+  }
+
+  // Everyone grieves for the mouse that the meeting chose, and that's the one that's announced.
+  claim before Game.end_night(_, _, sent) {
+    last Meeting.chosen returned some(chosen) and chosen == sent
+  }
+
+  claim before story.ending(_, _, sent, _) {
+    last Meeting.chosen returned some(chosen) and chosen == sent
+  }
+
   friendships = @state.begin_night()
   announce(story.night_heading(@state))
   Console.print(story.council(@state, friendships))
@@ -48,6 +62,8 @@ fn Session.play_night(edit self) {
 
   var meeting = Meeting(agenda)
   while meeting.motion() is some(motion) {
+    invariant Game.hold_ballot.calls.size + meeting.waiting.size == 4
+
     announce(story.motion(motion))
     answers = @ask_votes(Forecast(friendships, motion), meeting)
     Console.print(minutes.report(@state.hold_ballot(friendships, edit meeting, answers)))
@@ -61,6 +77,16 @@ fn Session.play_night(edit self) {
 }
 
 fn Session.ask_agenda(edit self, friendships: Friendships, chair: Mouse) -> Agenda {
+  // Asking changes nothing, however many lines are refused or only tried.
+  claim identical(@state, old @state)
+
+  // The agenda is the one in the last reply, which wasn't a trial.
+  claim if succeeds {
+    last Session.ask returned reply
+      and not reply.is_trial
+      and commands.agenda(reply.words) == result
+  }
+
   announce(advice.pairings(friendships))
   loop {
     reply = @ask(advice.agenda_question(chair), friendships)
@@ -76,6 +102,9 @@ fn Session.ask_agenda(edit self, friendships: Friendships, chair: Mouse) -> Agen
 }
 
 fn Session.ask_votes(edit self, outlook: Forecast, meeting: Meeting) -> Answers {
+  claim identical(@state, old @state)
+  claim if succeeds { @state.can_accept(result) }
+
   var answers: Answers = [none; mice.mouse_count]
   for seat, mouse in Mouse.all {
     if @state.lineup.is_human(mouse) { answers[seat] = @ask_vote(outlook, meeting, mouse) }
@@ -85,6 +114,27 @@ fn Session.ask_votes(edit self, outlook: Forecast, meeting: Meeting) -> Answers 
 }
 
 fn Session.ask_vote(edit self, outlook: Forecast, meeting: Meeting, voter: Mouse) -> Vote {
+  // Asking changes nothing, however many lines are refused or only tried.
+  claim identical(@state, old @state)
+
+  // The voter is offered its own cheese, and can't spend more.
+  claim before advice.vote_question(_, asked, offered) {
+    asked == voter and offered == (old @state).cheese(voter)
+  }
+
+  claim if succeeds { result.extra <= @state.cheese(voter) }
+
+  // The vote is the one in the last reply, which wasn't a trial. An empty one is the shrewd vote.
+  claim if succeeds {
+    last Session.ask returned reply
+      and not reply.is_trial
+      and if reply.words.is_empty() {
+        result.excuses == outlook.shrewd_side(voter) and result.extra == 0
+      } else {
+        commands.vote(reply.words, outlook.motion, @state.cheese(voter)) == result
+      }
+  }
+
   Console.print(advice.branches(outlook, voter))
   cheese = @state.cheese(voter)
   loop {
@@ -116,6 +166,8 @@ fn Session.rehearse(self, friendships: Friendships, meeting: Meeting) {
 
 // Asks until the reply is a move or a trial of one, and handles the commands that work anywhere.
 fn Session.ask(edit self, question: Str, friendships: Friendships) -> Reply {
+  claim identical(@state, old @state)
+
   loop {
     Console.print(question)
     words = commands.words(@input.read_line() else fail Adjourned {})
