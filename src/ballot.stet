@@ -5,6 +5,8 @@ import ./mice { mouse_count }
 pub type Side = holder | newcomer
 
 pub fn Side.other(self) -> Side {
+  claim result != self
+
   if self == :holder { :newcomer } else { :holder }
 }
 

@@ -35,6 +35,13 @@ pub fn agenda(typed: [Text]) -> Agenda {
 pub fn vote(typed: [Text], motion: Motion, cheese: Cheese) -> Vote {
   claim if succeeds { result.extra <= cheese }
 
+  // A candidate's name alone is always accepted, and buys nothing.
+  claim every side: Side {
+    if typed.size == 1 and typed[0] == motion.candidate(side).name {
+      succeeds and motion.candidate(result.excuses) == motion.candidate(side) and result.extra == 0
+    }
+  }
+
   match typed[Int(typed.first() == "excuse")..] {
     [name] => Vote { excuses: side_named(name, motion) }
     [name, amount] => Vote { excuses: side_named(name, motion), extra: extra_votes(amount, cheese) }

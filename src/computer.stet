@@ -41,7 +41,7 @@ pub spec fn is_sensible_bid(
   allies = Mouse.all.count(other => outlook.shrewd_side(other) == side)
   needed = (mouse_count - allies) - allies + Int(side == :holder)
   against =
-    Mouse.all.sum(other => if outlook.shrewd_side(other) == side { 0 } else { larders[Int(other)] })
+    Mouse.all.filter(other => outlook.shrewd_side(other) != side).sum(other => larders[Int(other)])
   can_spend = bid <= larders[Int(mouse)] and (is_last_night or bid <= stake + 1)
   can_win = needed <= larders[Int(mouse)] and (is_last_night or needed <= stake + 1)
   if stake > 0 and can_win {
@@ -75,12 +75,6 @@ pub fn vote(
   shortfall = outlook.expected_tally().shortfall(side)
   opposing_cheese =
     Mouse.all.filter(other => outlook.shrewd_side(other) != side).sum(other => larders[Int(other)])
-  prove opposing_cheese == Mouse.all.sum(other => if outlook.shrewd_side(other) == side {
-    0
-  } else {
-    larders[Int(other)]
-  })
-
   spec allies = Mouse.all.count(other => outlook.shrewd_side(other) == side)
   prove shortfall == (mouse_count - allies) - allies + Int(side == :holder)
   lowest = max(shortfall, 0)

@@ -71,11 +71,16 @@ pub fn Forecast.ending(self, excused: Side) -> Mouse {
 }
 
 pub fn Forecast.grief(self, mouse: Mouse, excused: Side) -> mice.Grief {
+  claim result == @friendships.grief(mouse, reasoned_branch(@friendships, @motion, excused))
+
   @friendships.grief(mouse, @ending(excused))
 }
 
 // The candidate that a mouse is fonder of, and would excuse if it didn't look ahead.
 pub fn Forecast.heartfelt_side(self, mouse: Mouse) -> Side {
+  claim @friendships.grief(mouse, @motion.candidate(result))
+    >= @friendships.grief(mouse, @motion.candidate(result.other()))
+
   if @friendships.would_rather_send(mouse, @motion.newcomer, @motion.holder) {
     :holder
   } else {

@@ -53,6 +53,13 @@ pub fn Meeting.motion(self) -> Motion? {
     motion.holder == @on_hook and [motion.newcomer] + motion.waiting == @waiting
   }
 
+  // No mouse faces itself, and none comes back once it's excused.
+  claim if result is some(motion) {
+    motion.holder != motion.newcomer
+      and not @excused.has(motion.holder)
+      and not @excused.has(motion.newcomer)
+  }
+
   newcomer = try @waiting.first()
   Motion { holder: @on_hook, newcomer, waiting: @waiting[1..] }
 }

@@ -7,6 +7,12 @@ import ./prose
 import ./surprise { Surprise }
 
 pub fn report(held: Ballot) -> Text {
+  // An explanation is written for each surprising vote, and for no other.
+  claim every mouse: Mouse {
+    (explain(mouse: mouse) called)
+      == (surprise.of_vote(held.outlook, mouse, held.vote(mouse).excuses) is not none)
+  }
+
   var lines = [tally_line(held, :holder), tally_line(held, :newcomer), result_line(held)].list()
   for mouse in Mouse.all {
     side = held.vote(mouse).excuses

@@ -87,6 +87,10 @@ pub fn morning(sent: Mouse) -> Text {
 }
 
 pub fn verdict(state: Game) -> Text {
+  claim every mouse: Mouse {
+    if state.leaders() == [mouse] { result.ends_with("\n{mouse.title} wins!") }
+  }
+
   leaders = titles(state.leaders())
   winners = if leaders.size == 1 {
     "{leaders[0]} wins!"
