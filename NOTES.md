@@ -35,5 +35,6 @@ SPEC.md is a short brief, so these are decisions that the owner may want to chan
   see each other's, unless they look away.
 - Players who tie for the least grief share the win. Leftover cheese is worth nothing.
 - A seed gives the same friendships however you play.
+- `?` is short for `help`.
 - `quit` or the end of the input prints the scores, names no winner and exits with 0. A wrong option
   exits with 2, and input that can't be read with 1.

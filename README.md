@@ -46,21 +46,54 @@ They don't foresee cheese, though. Lead them to a close ballot, and then buy it.
 
 ## What's proved
 
+**Ballots**
 - Each side's tally is the mice that voted for it plus the extra votes that they bought, and the
-  candidate with more votes is excused.
-- Each extra vote costs its buyer exactly one cheese.
-- When the ballots run out, one mouse is chosen, and it's the only one that was never excused.
+  candidate with more votes is excused. A tie excuses the newcomer.
+- Each extra vote costs its buyer exactly one cheese, and nobody buys more than it can pay for.
+- A night that's played out has four ballots. One mouse is then chosen, it's the only one that was
+  never excused, and it's the one that everyone grieves for.
+- A vote counts as surprising exactly when it goes against the voter's feelings, or for a predicted
+  ending that the voter likes less. An explanation is written for each such vote, and for no other.
+  What it says, and that it's printed, are only tested.
+
+**Computer mice**
 - A computer mouse votes for the branch whose predicted ending it prefers. It never votes for a
   branch that's predicted to send it, if the other would spare it.
 - A prediction is what you'd get by following both branches of every later ballot. It stays the same
   from one ballot to the next, if everyone votes for the ending it prefers and nobody buys a vote.
-- A vote counts as surprising exactly when it goes against the voter's feelings, or for a predicted
-  ending that the voter likes less.
+- Of the agendas on its list, a computer chair picks one that's predicted to grieve it least. That
+  the list has all 120 is tested.
+- A computer's bid keeps to the limits in NOTES.md, and the limit on its spending is lifted on the
+  game's last night and no other. That its bids and agendas vary is only tested.
 
-**Checked as the game runs:** nobody's cheese goes below zero, an agenda names each mouse once, and
-each mouse ranks all five with no ties and itself dearest.
+**Your turn**
+- No cheese, score or turn changes while you're being asked, however many lines are refused or tried.
+- Your move is the one in your last reply, which is never a trial, and a vote is checked against your
+  own cheese. An empty reply votes for the ending that's best for you, and buys nothing. It's only
+  tested that a line is read rightly, that the question's words are right, and that each human is
+  asked in turn and has its own answer counted.
 
-**Only tested:** that the printed tallies and explanations match the ballots, what a typed line
-means, that a refused line or a trial costs nothing, the turns in the chair, the scores and the
-winner, a computer's choice of agenda and of how much to buy, and that every deal leaves the chair at
-least three mice to choose from.
+**The score**
+- The chair passes from the last player down to Acorn, and the game is over when each has had it once
+  in every round.
+- A night begins by giving each player 3 cheese if it's the first, and otherwise 1. The other mice
+  never have any.
+- A night ends by adding to each score the grief that the table gives for the mouse that was sent.
+- The leaders are exactly the players with the least grief. If there's just one, the verdict says
+  that it wins. The wording of a shared win is only tested.
+
+The proofs stop at these steps. Apart from a night's four ballots and its chosen mouse, it's only
+tested that a game takes the steps in the right order, with that night's friendships. Nor is it
+proved that the game never panics.
+
+**Checked as the game runs:** an agenda names each mouse once, each mouse ranks all five with no ties
+and itself dearest, and a deal is thrown back if most would rather send one mouse than any other.
+
+**Only tested:** the rest of what's printed, the options and exit codes, that a seed gives the same
+friendships however you play, that a human's vote has no effect on a computer's in the same ballot,
+and that every deal leaves the chair at least three mice to choose from.
+
+Much of that testing is done by src/referee.tests, a plain model of the rules that shares no code
+with the game. It follows whole games, for every lineup and with random lines typed, and checks each
+question, refusal, trial, agenda, bid, tally, explanation, score and winner that's printed. So if you
+reword one of those, reword it there too.

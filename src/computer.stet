@@ -75,8 +75,10 @@ pub fn vote(
   shortfall = outlook.expected_tally().shortfall(side)
   opposing_cheese =
     Mouse.all.filter(other => outlook.shrewd_side(other) != side).sum(other => larders[Int(other)])
+
   spec allies = Mouse.all.count(other => outlook.shrewd_side(other) == side)
   prove shortfall == (mouse_count - allies) - allies + Int(side == :holder)
+
   lowest = max(shortfall, 0)
   highest = min(shortfall + opposing_cheese, budget)
   Vote { excuses: side, extra: if lowest <= highest { rng.between(lowest, highest) } else { 0 } }
