@@ -96,6 +96,14 @@ test "a line that's refused, or that only asks for advice, costs nothing" with s
   })
 }
 
+test "a stray comma is refused, and the voter is asked again" with scenarios {
+  with_tool(() => {
+    output = play("{each(",", " , ,")}\nbramble 2\n")
+    expect events(output) == events(play("bramble 2\n"))
+    expect output.contains("I don't know that mouse.")
+  })
+}
+
 test "humans take turns at one keyboard" with scenarios {
   with_tool(() => {
     output = play("abcde\na 1\nb 2\n", "--humans 2 --seed 3")
