@@ -13,6 +13,9 @@ pub table Mistake   | message: Str {
 
 // A line's words, in lower case. Commas count as spaces.
 pub fn words(line: [u8]) -> List<Text> {
+  // A line with no words casts a vote, so only a blank line may have none.
+  claim result.is_empty() == line.all(byte => byte.is_space())
+
   line.utf8_lossy().lower_ascii().replace(",", " ").words().map(word => "{word}")
 }
 

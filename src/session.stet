@@ -168,6 +168,13 @@ fn Session.rehearse(self, friendships: Friendships, meeting: Meeting) {
 fn Session.ask(edit self, question: Str, friendships: Friendships) -> Reply {
   claim identical(@state, old @state)
 
+  // The reply is the last line's words, and is a trial exactly when they begin with "try".
+  claim if succeeds {
+    last commands.words returned typed
+      and result.is_trial == (typed.first() == "try")
+      and result.words == typed[Int(result.is_trial)..]
+  }
+
   loop {
     Console.print(question)
     words = commands.words(@input.read_line() else fail Adjourned {})
