@@ -11,12 +11,16 @@ pub table Mistake   | message: Str {
   too_little_cheese | "You don't have that much cheese."
 }
 
-// A line's words, in lower case. Commas count as spaces.
+// A line's words, in lower case. Commas count as spaces, unless there's nothing else.
 pub fn words(line: [u8]) -> List<Text> {
   // A line with no words casts a vote, so only a blank line may have none.
   claim result.is_empty() == line.all(byte => byte.is_space())
 
-  line.utf8_lossy().lower_ascii().replace(",", " ").words().map(word => "{word}")
+  if line.all(byte => byte.is_space()) { return [] }
+
+  text = line.utf8_lossy().lower_ascii()
+  found: List<Text> = text.replace(",", " ").words().map(word => "{word}")
+  if found.is_empty() { [text] } else { found }
 }
 
 fn mouse_named(word: Str) -> Mouse {

@@ -2,6 +2,8 @@ const question = Motion { holder: :clover, newcomer: :acorn, waiting: [:ember] }
 
 fn read_vote(line: [u8]) -> Vote { vote(words(line), question, 3) }
 
+expect words(each("", " ", " \t\r")).is_empty()
+
 test "an agenda can be typed in several ways" {
   line = each("Bramble, Acorn, Dusty, Clover, Ember", " b a\td c e ", "BADCE", "bram,ac,dust,c,em")
   expect agenda(words(line)) == [:bramble, :acorn, :dusty, :clover, :ember]
