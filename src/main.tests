@@ -185,12 +185,12 @@ test "the referee agrees with any game among computer mice" (players: Players, s
   })
 }
 
-test "the referee agrees with a game for each lineup that has humans" with scenarios {
+test "the referee agrees with a full-length game for each lineup that has humans" with scenarios {
   players = each(2..6)
   humans = each(1..players + 1)
   seed = u32(10 * players + humans)
   with_tool(() => {
-    expect refereed(Setup { humans, players, rounds: 2, seed }, referee.random_lines(seed, 1000))
+    expect refereed(Setup { humans, players, rounds: 3, seed }, referee.random_lines(seed, 1500))
       == :finished
   })
 }

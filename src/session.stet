@@ -38,6 +38,24 @@ fn Session.play_night(edit self) {
     Game.hold_ballot.calls.size == 4 and @state.nights_played() == (old @state).nights_played() + 1
   }
 
+  // The agenda that's announced is the chair's own.
+  claim before story.agenda(chair, order) {
+    chair == (old @state).chair()
+      and if (old @state).lineup.is_human(chair) {
+        last Session.ask_agenda(_, _, asked) returned given and asked == chair and given == order
+      } else {
+        last Game.computer_agenda returned given and given == order
+      }
+  }
+
+  // The meeting starts from that agenda, and each ballot counts the answers that were just given.
+  claim before Game.hold_ballot(_, _, held, answers) {
+    (last Session.ask_votes returned given and given == answers)
+      and if Game.hold_ballot.calls.size == 0 {
+        last story.agenda(_, order) returned _ and [held.on_hook] + held.waiting == order
+      }
+  }
+
   // Everyone grieves for the mouse that the meeting chose, and that's the one that's announced.
   claim before Game.end_night(_, _, sent) {
     last Meeting.chosen returned some(chosen) and chosen == sent
