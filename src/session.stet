@@ -123,6 +123,17 @@ fn Session.ask_votes(edit self, outlook: Forecast, meeting: Meeting) -> Answers 
   claim identical(@state, old @state)
   claim if succeeds { @state.can_accept(result) }
 
+  // Each human is asked, and the answer in its seat is its own.
+  claim if succeeds {
+    every mouse: Mouse {
+      if @state.lineup.is_human(mouse) {
+        any Session.ask_vote(voter: voter) returned vote {
+          voter == mouse and result[Int(mouse)] == vote
+        }
+      }
+    }
+  }
+
   var answers: Answers = [none; mice.mouse_count]
   for seat, mouse in Mouse.all {
     if @state.lineup.is_human(mouse) { answers[seat] = @ask_vote(outlook, meeting, mouse) }
