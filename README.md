@@ -41,7 +41,8 @@ They don't foresee cheese, though. Lead them to a close ballot, and then buy it.
 | `clover` or `c` | vote to excuse Clover |
 | `clover 2` | do that, and buy 2 extra votes |
 | an empty line | vote for the ending that's best for you, and buy nothing |
-| `try caebd`, `try clover`, or in a ballot just `try` | see how the night is expected to go, at no cost |
+| `try caebd`, or in a ballot just `try` | see how the night is expected to go, at no cost |
+| `try clover` | the same, supposing that Clover is excused, whether or not you can bring that about |
 | `mice`, `help`, `quit` | see the table again, see the rules, or leave |
 
 ## What's proved
@@ -50,8 +51,9 @@ They don't foresee cheese, though. Lead them to a close ballot, and then buy it.
 - Each side's tally is the mice that voted for it plus the extra votes that they bought, and the
   candidate with more votes is excused. A tie excuses the newcomer.
 - Each extra vote costs its buyer exactly one cheese, and nobody buys more than it can pay for.
-- A night that's played out has four ballots. One mouse is then chosen, it's the only one that was
-  never excused, and it's the one that everyone grieves for.
+- A night starts from the agenda that its chair gave, and has four ballots if it's played out. One
+  mouse is then chosen, it's the only one that was never excused, and it's the one that everyone
+  grieves for.
 - A vote counts as surprising exactly when it goes against the voter's feelings, or for a predicted
   ending that the voter likes less. An explanation is written for each such vote, and for no other.
   What it says, and that it's printed, are only tested.
@@ -69,9 +71,10 @@ They don't foresee cheese, though. Lead them to a close ballot, and then buy it.
 **Your turn**
 - No cheese, score or turn changes while you're being asked, however many lines are refused or tried.
 - Your move is the one in your last reply, which is never a trial, and a vote is checked against your
-  own cheese. An empty reply votes for the ending that's best for you, and buys nothing. It's only
-  tested that a line is read rightly, that the question's words are right, and that each human is
-  asked in turn and has its own answer counted.
+  own cheese. A blank line votes for the ending that's best for you and buys nothing, and no other
+  line counts as blank. It's only tested that other lines are read rightly, and that the question's
+  words are right.
+- Each human is asked for its vote, and has its own answer counted.
 
 **The score**
 - The chair passes from the last player down to Acorn, and the game is over when each has had it once
@@ -82,7 +85,7 @@ They don't foresee cheese, though. Lead them to a close ballot, and then buy it.
 - The leaders are exactly the players with the least grief. If there's just one, the verdict says
   that it wins. The wording of a shared win is only tested.
 
-The proofs stop at these steps. Apart from a night's four ballots and its chosen mouse, it's only
+The proofs stop at these steps. Apart from a night's agenda, ballots and chosen mouse, it's only
 tested that a game takes the steps in the right order, with that night's friendships. Nor is it
 proved that the game never panics.
 

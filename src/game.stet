@@ -258,7 +258,7 @@ pub fn Game.hold_ballot(
     }
   }
 
-  // It bids from its own larder, and holds some back on every night but the game's last.
+  // It bids from its own larder, and the stake limits its bid on every night but the game's last.
   claim every mouse: Mouse {
     @lineup.is_human(mouse)
       or computer.is_sensible_bid(
