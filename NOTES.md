@@ -1,23 +1,7 @@
 # Notes
 
 ## Open questions
-SPEC.md is a short brief, so these are decisions that the owner may want to change.
-- **Is every mouse a player?** Here five mice vote and can be sent, and two to five of them are
-  players, who chair, hold cheese and can win. With two, you arrange every other agenda.
-- **What is one turn at arranging the agenda?** Here it's a whole night's agenda.
-- **Do predictions allow for cheese?** Here they don't. Extra votes are bought in secret as a ballot
-  is cast, so a prediction supposes that nobody buys any, and that humans reason as computer mice do.
-- **Which votes are surprising?** Here it's a vote to excuse the candidate that the voter likes less,
-  or a human's vote for the predicted ending that it likes less.
-- **Should a computer player play to win?** Here it only lessens its own grief, and ignores the scores.
-  So on the last night it may set an agenda that's predicted to lose it the game, when another would
-  win (`--humans 0 --seed 3`), or lose the last ballot while holding enough cheese to make sure of it
-  (`--humans 0 --seed 200`).
-- **How secret should a bid be?** Here a second human sees the first one's vote and cheese on the
-  screen, just above its own question. The printed seed also repeats the computers' bids, so a player
-  can learn them from a second copy of the game.
-- **Should the seats be even?** Here the chair goes around in a fixed order. In 10,000 duels between
-  computers, Acorn won 43% and Bramble 48%. A lone human is always Acorn.
+None. The owner has settled the seven that were here, and they're now among the rules below.
 
 ## Rules that must always hold
 1. Each tally equals the mice voting plus the extra votes bought, and the side with more votes wins.
@@ -27,24 +11,50 @@ SPEC.md is a short brief, so these are decisions that the owner may want to chan
 5. An extra vote costs one cheese, and nobody spends cheese that it doesn't have.
 6. Every surprising vote is explained, and no other vote is called a surprise.
 7. A line that the game can't accept costs me nothing: no vote, no cheese and no turn.
+8. In a draft, each mouse is placed exactly once, by the player whose turn it is or as the one left
+   over, and never moves.
+9. A computer player never places a mouse when another is predicted to give it a greater lead. That
+   prediction comes true if everyone places and votes as predicted and nobody buys a vote.
+10. Without `--draft`, no rule of the draft has any effect on a game, or on what a seed repeats.
 
 ## Other rules
+- All five mice vote and can be sent. Two to five are players, who chair, hold cheese and can win.
 - Humans take the first seats, from Acorn on, and rivals the next. The other mice have no cheese.
-- In each round, the last player chairs first and Acorn chairs last.
+- In each round, the last player chairs first and Acorn chairs last. That order is fixed, though
+  it makes the seats a little uneven.
 - Friendships are public and are dealt again each night. No deal has a mouse that would be sent
   whatever the agenda.
+- A prediction supposes that nobody buys a vote, and that humans reason as computer mice do.
+- A vote is surprising if it's to excuse the candidate that the voter likes less, or if it's a
+  human's vote for the predicted ending that it likes less.
 - If both branches are predicted to end the same way, a computer mouse excuses the candidate that it's
   fonder of, and buys nothing.
-- A computer chair picks at random among the agendas that are predicted to grieve it least. It doesn't
-  try to hurt its rivals.
+- Without `--draft`, a computer player ignores the scores. In the chair, it picks at random among the
+  agendas that are predicted to grieve it least.
 - A computer player buys a random number of votes, from enough to win if nobody else buys to enough to
   win whatever its opponents buy. It supposes that everyone takes the predicted side, so a human who
   changes sides can still beat it. Until the last night, it spends at most one more than the grief at
   stake. If that or its cheese isn't enough, it buys none.
 - A computer mouse never sees a human's vote before it casts its own. Humans who share a keyboard can
-  see each other's, unless they look away.
+  see each other's, unless they look away. The printed seed repeats the computers' bids too.
 - Players who tie for the least grief share the win. Leftover cheese is worth nothing.
-- A seed gives the same friendships however you play.
+- A seed gives the same friendships however you play, with or without `--draft`.
 - `?` is short for `help`. Commas count as spaces, but a line of nothing but commas is refused.
 - `quit` or the end of the input prints the scores, names no winner and exits with 0. A wrong option
   exits with 2, and input that can't be read with 1.
+
+With `--draft`:
+- The chair places the first mouse, and the turn passes down the seats, and from Acorn to the last
+  player. After four turns the remaining mouse goes last, so with five players one gets no turn.
+- A player's lead, for an ending, is the least total grief among the other players minus its own,
+  with that ending's grief counted in for everyone. It may be negative.
+- A computer player supposes that every player places as it would. It places the mouse that gives it
+  the greatest lead. Among equals it takes the ending that grieves it least, and then the mouse that
+  it's fondest of, itself above all.
+- A computer mouse still votes by its own grief, and so does a human's empty line. A computer player
+  buys votes, within the limits above, only if its branch would give it a greater lead than the other.
+- If any human is playing, the "In a last ballot" list comes once before each draft, even on a night
+  when no human gets a turn.
+- A human places a mouse by one name. An empty line, several words, a mouse that's placed already and
+  any other word are refused, after `try` too, and the same player is asked again. `try` alone lists
+  where each unplaced mouse would lead.
