@@ -5,6 +5,7 @@ import ./computer { Larders }
 import ./forecast { Forecast, reasoned_ending }
 import ./meeting { Agenda, Meeting }
 import ./mice { Friendships, Mouse, mouse_count }
+import ./stakes { Stakes }
 
 // Cheese is scarce so that the agenda matters. In a duel, about two nights in three go to plan.
 pub const starting_cheese = 3
@@ -49,6 +50,7 @@ pub fn Ballot.vote(self, mouse: Mouse) -> Vote { @votes[Int(mouse)] }
 pub type Game {
   pub readonly lineup: Lineup,
   pub readonly rounds: Rounds,
+  pub readonly has_drafts: Bool,
   pub readonly round: Int = 1,
   turn: Size = 0,
   pub readonly larders: Larders = [0; mouse_count],
@@ -72,15 +74,20 @@ pub spec fn Game.nights_left(self) -> Int {
   @rounds * (@lineup.humans + @lineup.rivals) - @nights_played()
 }
 
-pub fn Game.new(lineup: Lineup, rounds: Rounds, seed: u64) -> Game {
+pub fn Game.new(lineup: Lineup, rounds: Rounds, seed: u64, has_drafts: Bool = false) -> Game {
   claim result.lineup == lineup and result.rounds == rounds and result.nights_played() == 0
+  claim result.has_drafts == has_drafts
   claim every mouse: Mouse { result.cheese(mouse) == 0 and result.grief(mouse) == 0 }
 
-  Game { lineup, rounds, deals: random.stream(seed, 0), whims: random.stream(seed, 1) }
+  Game { lineup, rounds, has_drafts, deals: random.stream(seed, 0), whims: random.stream(seed, 1) }
 }
 
 pub fn Game.cheese(self, mouse: Mouse) -> Cheese { @larders[Int(mouse)] }
 pub fn Game.grief(self, mouse: Mouse) -> Int { @griefs[Int(mouse)] }
+
+pub fn Game.stakes(self, friendships: Friendships) -> Stakes {
+  Stakes { friendships, players: @lineup.humans + @lineup.rivals, totals: @griefs }
+}
 
 pub fn Game.is_over(self) -> Bool {
   claim result == (@nights_left() <= 0)
@@ -206,6 +213,19 @@ pub spec fn Game.can_accept(self, answers: Answers) -> Bool {
   }
 }
 
+// In a draft game, a computer buys nothing unless its branch would give it the greater lead.
+spec fn Game.is_allowed_bid(self, outlook: Forecast, mouse: Mouse, bid: Int) -> Bool {
+  side = outlook.shrewd_side(mouse)
+  tonight = @stakes(outlook.friendships)
+  if @has_drafts
+      and tonight.lead(mouse, outlook.ending(side))
+        <= tonight.lead(mouse, outlook.ending(side.other())) {
+    bid == 0
+  } else {
+    computer.is_sensible_bid(outlook, mouse, @larders, @nights_left() == 1, bid)
+  }
+}
+
 // Holds the meeting's next ballot.
 pub fn Game.hold_ballot(
   edit self,
@@ -261,13 +281,7 @@ pub fn Game.hold_ballot(
   // It bids from its own larder, and the stake limits its bid on every night but the game's last.
   claim every mouse: Mouse {
     @lineup.is_human(mouse)
-      or computer.is_sensible_bid(
-        result.outlook,
-        mouse,
-        old @larders,
-        @nights_left() == 1,
-        result.vote(mouse).extra,
-      )
+      or (old self).is_allowed_bid(result.outlook, mouse, result.vote(mouse).extra)
   }
 
   // If the humans vote that way too, and nobody buys a vote, the predicted ending doesn't change.
@@ -296,22 +310,27 @@ fn Game.gather_votes(edit self, outlook: Forecast, answers: Answers) -> Votes {
       answers[Int(mouse)] == result[Int(mouse)]
     } else {
       result[Int(mouse)].excuses == outlook.shrewd_side(mouse)
-        and computer.is_sensible_bid(
-          outlook,
-          mouse,
-          @larders,
-          @nights_left() == 1,
-          result[Int(mouse)].extra,
-        )
+        and (old self).is_allowed_bid(outlook, mouse, result[Int(mouse)].extra)
     }
   }
 
   is_last_night = @is_last_night()
   mice.per_mouse(mouse => if @lineup.is_human(mouse) {
     answers[Int(mouse)] else panic("a human wasn't asked to vote")
-  } else {
+  } else if @may_buy(outlook, mouse) {
     computer.vote(outlook, mouse, @larders, is_last_night, edit @whims)
+  } else {
+    Vote { excuses: outlook.shrewd_side(mouse) }
   })
+}
+
+// In a draft game a computer plays to win, so it only pays for a branch that improves its lead.
+fn Game.may_buy(self, outlook: Forecast, mouse: Mouse) -> Bool {
+  if not @has_drafts { return true }
+
+  side = outlook.shrewd_side(mouse)
+  tonight = @stakes(outlook.friendships)
+  tonight.lead(mouse, outlook.ending(side)) > tonight.lead(mouse, outlook.ending(side.other()))
 }
 
 // Everyone grieves for the mouse that was sent, and the chair passes on.

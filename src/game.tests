@@ -106,3 +106,28 @@ test "what the humans answer makes no difference to a computer's vote" (
     expect held.votes[2..] == other.votes[2..]
   }
 }
+
+// Bramble votes to excuse the holder, and needs 2 extra votes. Nobody else has any cheese.
+fn bramble_buys(players: Seats, griefs: [Int; 5], agenda: Agenda, has_drafts: Bool) -> Int {
+  var game = Game(Lineup { humans: 0, rivals: players }, 2, 7, has_drafts)
+  var meeting = Meeting(agenda)
+  game.larders = [0, 9, 0, 0, 0]
+  game.griefs = griefs
+  for _ in 0..3 { meeting.excuse(:newcomer) }
+
+  vote = game.hold_ballot(samples.circle(), edit meeting, [none; 5]).vote(:bramble)
+  expect vote.excuses == :holder
+  vote.extra
+}
+
+// Bramble would rather send Clover than Acorn. That costs Acorn 4 less, and Clover 3 more.
+test "in a draft game, a computer only buys votes for a greater lead" {
+  agenda: Agenda = [:acorn, :bramble, :dusty, :ember, :clover]
+  expect bramble_buys(2, [0; 5], agenda, has_drafts: false) == 2
+  expect bramble_buys(2, [0; 5], agenda, has_drafts: true) == 0
+
+  // With Clover playing too, Bramble's lead would be 1 either way if Clover starts with 2 grief.
+  expect bramble_buys(3, [0, 0, 3, 0, 0], agenda, has_drafts: true) == 0
+  expect bramble_buys(3, [0, 0, 2, 0, 0], agenda, has_drafts: true) == 0
+  expect bramble_buys(3, [0, 0, 1, 0, 0], agenda, has_drafts: true) == 2
+}
