@@ -6,6 +6,8 @@ import ./mice { Mouse }
 pub table Mistake   | message: Str {
   unknown_mouse     | "I don't know that mouse. Type \"help\" to see what you can say."
   bad_agenda        | "An agenda names each of the five mice once, as in \"a b c d e\"."
+  bad_placement     | "Name one mouse to place next."
+  already_placed    | "That mouse is already on the agenda."
   not_a_candidate   | "That mouse isn't in this ballot."
   bad_vote          | "Name one mouse to excuse, and then any number of votes to buy."
   too_little_cheese | "You don't have that much cheese."
@@ -36,6 +38,14 @@ pub fn agenda(typed: [Text]) -> Agenda {
   }
 
   Agenda.of(names.map(name => mouse_named(name))) else fail Mistake.bad_agenda
+}
+
+// Reads the name of the mouse to place next in a draft.
+pub fn placement(typed: [Text], placed: [Mouse]) -> Mouse {
+  [name] = typed else fail Mistake.bad_placement
+  mouse = mouse_named(name)
+  if placed.has(mouse) { fail Mistake.already_placed }
+  mouse
 }
 
 // Reads "NAME" or "NAME EXTRA", which may begin with "excuse".

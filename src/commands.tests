@@ -15,6 +15,18 @@ test "an agenda has to name each mouse once" {
   expect agenda(words(each("a b c d f", "abcdf", "acorns b c d e"))) fails :unknown_mouse
 }
 
+fn read_placement(line: [u8]) -> Mouse { placement(words(line), [:clover, :acorn]) }
+
+test "a placement is one name, which may be cut short" {
+  expect read_placement(each("Ember", "e", " EMB ", "ember,")) == :ember
+}
+
+test "a placement that can't be made says why" {
+  expect read_placement(each("", "e b", "ember 1", "excuse ember", "x y")) fails :bad_placement
+  expect read_placement(each("clover", "A")) fails :already_placed
+  expect read_placement(each("caebd", "embers", ",", "1")) fails :unknown_mouse
+}
+
 test "a vote names a candidate, and may buy extra votes" {
   expect read_vote("c") == Vote { excuses: :holder }
   expect read_vote("Acorn 0") == Vote { excuses: :newcomer }
