@@ -1,10 +1,12 @@
 // The questions put to a human, with what it needs to know to answer them.
 import ./ballot { Cheese, Side }
+import ./draft { Draft }
 import ./forecast { Forecast }
 import ./game { nightly_cheese, starting_cheese }
-import ./meeting { Meeting }
+import ./meeting { Agenda, Meeting }
 import ./mice { Friendships, Mouse }
-import ./prose { paragraph, series, titles }
+import ./prose { ordinals, paragraph, series, titles }
+import ./prospect
 
 // Who beats whom in a last ballot, which is where a chair's reasoning starts.
 pub fn pairings(friendships: Friendships) -> Text {
@@ -22,6 +24,30 @@ pub fn pairings(friendships: Friendships) -> Text {
 
 pub fn agenda_question(chair: Mouse) -> Text {
   "> {chair.title}, put the five mice in order, as in \"c a e b d\".\n  To see how an order would go, begin with \"try\"."
+}
+
+pub fn placement_question(draft: Draft) -> Text {
+  choices = series(titles(draft.unplaced()), "or")
+  question = "> {draft.placer().title}, who comes {ordinals[draft.placed.size]}: {choices}?"
+  so_far = if draft.placed.is_empty() { "nobody" } else { titles(draft.placed).join(", ") }
+  "{question}\n  So far: {so_far}. To see how each would go, type \"try\"."
+}
+
+// Where each mouse would lead, if it were placed next.
+pub fn prospects(draft: Draft) -> Text {
+  placer = draft.placer()
+  lines = draft.unplaced().map(mouse => {
+    sent = prospect.of_placing(draft, mouse).sent
+    grief = draft.stakes.friendships.grief(placer, sent)
+    lead = draft.stakes.lead(placer, sent)
+    "  Place {mouse.title}: {sent.title} should go (grief {grief} for you, lead {lead})."
+  })
+
+  lines.join("\n")
+}
+
+pub fn expected_agenda(order: Agenda) -> Text {
+  "The agenda should be: {titles(order).join(", ")}."
 }
 
 pub fn branches(outlook: Forecast, voter: Mouse) -> Text {
@@ -63,18 +89,26 @@ pub fn rehearsal(friendships: Friendships, start: Meeting, players: [Mouse]) -> 
   "If everyone looks ahead, and nobody buys a vote:\n{lines.join("\n")}"
 }
 
-pub const rules = """
-  Each night, one player sets the agenda: an order of the five mice. Everyone
-  votes on which of the first two to excuse. The other stays on the hook and
-  faces the next mouse, and whoever is on the hook after the last ballot must
-  bell the cat. You then take the grief that the night's table shows.
+pub fn rules(has_drafts: Bool) -> Text {
+  arranging = if has_drafts {
+    "the players take turns placing the mice on the agenda"
+  } else {
+    "one player sets the agenda: an order of the five mice"
+  }
 
-  Players start with {starting_cheese} cheese, and get {nightly_cheese} more each later night. One cheese buys
-  one extra vote, in secret, win or lose. A tie excuses the newcomer.
-
-  Computer mice reason back from the last ballot, and vote for the ending they
-  like best. But they don't foresee cheese, and that's your chance.
   """
+    Each night, {arranging}. Everyone
+    votes on which of the first two to excuse. The other stays on the hook and
+    faces the next mouse, and whoever is on the hook after the last ballot must
+    bell the cat. You then take the grief that the night's table shows.
+
+    Players start with {starting_cheese} cheese, and get {nightly_cheese} more each later night. One cheese buys
+    one extra vote, in secret, win or lose. A tie excuses the newcomer.
+
+    Computer mice reason back from the last ballot, and vote for the ending they
+    like best. But they don't foresee cheese, and that's your chance.
+    """
+}
 
 pub const commands = """
   In the chair:

@@ -10,6 +10,7 @@ data Options {
   rivals: Seats?,      // computer players, by default just enough to make two players
   rounds: Rounds = 3,  // how many times each player chairs
   seed: u64?,          // deal the same friendships again
+  draft: Bool,         // the players build each agenda together, one mouse at a time
 }
 
 Options is cli.Cli
@@ -25,7 +26,7 @@ fn main() -> u8 {
   }
 
   seed = options.seed else u64(Random.below(fresh_seeds))
-  state = Game(Lineup { humans: options.humans, rivals }, options.rounds, seed)
+  state = Game(Lineup { humans: options.humans, rivals }, options.rounds, seed, options.draft)
   session.play(state, seed) catch e { return io.report(1, "bell: {e}") }
   0
 }

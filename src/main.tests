@@ -1,6 +1,7 @@
 // These tests run the real main on a simulated machine.
 import server/scenarios { becomes_true, run_command, start_command }
 import ./referee { Setup }
+import ./transcripts
 
 fn with_tool(scene: fn()) { scenarios.run(main, autostart: false, scene) }
 
@@ -250,5 +251,20 @@ test "a question mark asks for help, which gives the cheese that's really handed
   with_tool(() => {
     expect play("?\n") == play("help\n")
     expect play("?\n").count("Players start with 3 cheese, and get 1 more each later night.") == 2
+  })
+}
+
+test "a human tries each mouse, and drafts with a computer" with scenarios {
+  with_tool(() => {
+    expect play("try\ntry e\nEMB\ntry\nbramble\nquit\n", "--draft --seed 3") == transcripts.trials
+  })
+}
+
+test "a line that places no mouse is refused, and the same player is asked again" with scenarios {
+  with_tool(() => {
+    expect play(
+      "\ncaebd\nc a\nclover\nc\ntry clover\ntry a b\ndusty 1\n,\nmice\nd\na\n",
+      "--draft --humans 2 --seed 8",
+    ) == transcripts.refusals
   })
 }

@@ -4,6 +4,8 @@ import ./mice { Mouse }
 
 const page_width = 79
 
+pub const ordinals: List<Text> = ["first", "second", "third", "fourth"]
+
 // Wraps a paragraph. Its first line begins with `lead`, and the rest are indented to match.
 pub fn paragraph(text: Str, lead: Str = "") -> Text {
   rows = wrapping.at_spaces(text, F64(page_width - lead.size), word => F64(word.size))

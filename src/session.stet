@@ -3,11 +3,13 @@ import io
 import ./advice
 import ./ballot { Vote }
 import ./commands { Mistake }
+import ./draft { Draft }
 import ./forecast { Forecast }
 import ./game { Answers, Game }
 import ./meeting { Agenda, Meeting }
 import ./mice { Friendships, Mouse }
 import ./minutes
+import ./prospect
 import ./story
 
 type Session { state: Game, input: io.Reader }
@@ -22,7 +24,7 @@ pub fn play(state: Game, seed: u64) {
   var session = Session { state, input: io.stdin() }
   Console.print(story.opening(state, seed))
   if state.lineup.humans > 0 {
-    announce("{advice.rules}\n\nType \"help\" to see what you can say.")
+    announce("{advice.rules(state.has_drafts)}\n\nType \"help\" to see what you can say.")
   }
 
   while not session.state.is_over() {
@@ -52,7 +54,11 @@ fn Session.play_night(edit self) {
   claim before Game.hold_ballot(_, _, held, answers) {
     (last Session.ask_votes returned given and given == answers)
       and if Game.hold_ballot.calls.size == 0 {
-        last story.agenda(_, order) returned _ and [held.on_hook] + held.waiting == order
+        if (old @state).has_drafts {
+          last Session.draft_agenda returned order and [held.on_hook] + held.waiting == order
+        } else {
+          last story.agenda(_, order) returned _ and [held.on_hook] + held.waiting == order
+        }
       }
   }
 
@@ -70,13 +76,17 @@ fn Session.play_night(edit self) {
   Console.print(story.council(@state, friendships))
 
   chair = @state.chair()
-  agenda = if @state.lineup.is_human(chair) {
+  agenda = if @state.has_drafts {
+    @draft_agenda(friendships, chair)
+  } else if @state.lineup.is_human(chair) {
     @ask_agenda(friendships, chair)
   } else {
     @state.computer_agenda(friendships)
   }
 
-  announce(story.agenda(chair, agenda))
+  announce(
+    if @state.has_drafts { story.drafted_agenda(agenda) } else { story.agenda(chair, agenda) }
+  )
 
   var meeting = Meeting(agenda)
   while meeting.motion() is some(motion) {
@@ -115,6 +125,47 @@ fn Session.ask_agenda(edit self, friendships: Friendships, chair: Mouse) -> Agen
 
     if not reply.is_trial { return agenda }
 
+    @rehearse(friendships, Meeting(agenda))
+  }
+}
+
+fn Session.draft_agenda(edit self, friendships: Friendships, chair: Mouse) -> Agenda {
+  if @state.lineup.humans > 0 { announce(advice.pairings(friendships)) }
+  Console.print("")
+
+  var draft = Draft(@state.stakes(friendships), chair)
+  while not draft.is_over() {
+    mouse = if @state.lineup.is_human(draft.placer()) {
+      @ask_placement(draft)
+    } else {
+      prospect.best(draft).mouse
+    }
+
+    Console.print(story.placement(draft, mouse))
+    draft = draft.placing(mouse)
+  }
+
+  draft.agenda()
+}
+
+fn Session.ask_placement(edit self, draft: Draft) -> Mouse {
+  friendships = draft.stakes.friendships
+  loop {
+    reply = @ask(advice.placement_question(draft), friendships)
+    if reply.is_trial and reply.words.is_empty() {
+      Console.print(advice.prospects(draft))
+      continue
+    }
+
+    mouse = commands.placement(reply.words, draft.placed) catch mistake {
+      Console.print(mistake.message)
+      continue
+    }
+
+    if not reply.is_trial { return mouse }
+
+    agenda = prospect.of_placing(draft, mouse).agenda
+    Console.print(advice.expected_agenda(agenda))
     @rehearse(friendships, Meeting(agenda))
   }
 }
@@ -209,7 +260,7 @@ fn Session.ask(edit self, question: Str, friendships: Friendships) -> Reply {
     words = commands.words(@input.read_line() else fail Adjourned {})
     match words {
       ["quit"] => fail Adjourned {}
-      ["help"] | ["?"] => Console.print("{advice.rules}\n\n{advice.commands}")
+      ["help"] | ["?"] => Console.print("{advice.rules(@state.has_drafts)}\n\n{advice.commands}")
       ["mice"] => Console.print(story.council(@state, friendships))
       ["try", ..] => return Reply { words: copy words[1..], is_trial: true }
       else => return Reply { words, is_trial: false }

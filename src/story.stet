@@ -1,9 +1,10 @@
 // What the game says around the ballots: the night's friendships, its agenda and its ending.
 import unicode
+import ./draft { Draft }
 import ./game { Game }
 import ./meeting { Agenda, Meeting, Motion }
 import ./mice { Friendships, Mouse }
-import ./prose { paragraph, series, titles }
+import ./prose { ordinals, paragraph, series, titles }
 
 pub fn opening(state: Game, seed: u64) -> Text {
   players = state.lineup.players().map(mouse => {
@@ -46,6 +47,12 @@ fn standings(state: Game) -> Text {
 pub fn agenda(chair: Mouse, order: Agenda) -> Text {
   "{chair.title} sets the agenda: {titles(order).join(", ")}."
 }
+
+pub fn placement(draft: Draft, mouse: Mouse) -> Text {
+  "{draft.placer().title} places {mouse.title} {ordinals[draft.placed.size]}."
+}
+
+pub fn drafted_agenda(order: Agenda) -> Text { "The agenda is: {titles(order).join(", ")}." }
 
 pub fn motion(question: Motion) -> Text {
   ballots = mice.mouse_count - 1
