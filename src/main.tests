@@ -268,3 +268,17 @@ test "a line that places no mouse is refused, and the same player is asked again
     ) == transcripts.refusals
   })
 }
+
+test "a computer in a draft game buys votes for a lead, and not just for less grief"
+    with scenarios {
+  with_tool(() => {
+    expect play("a\nclover\n\n\n\n\nbramble\nacorn\n\n\n\n\n", "--draft --rounds 1 --seed 577")
+      == transcripts.whole_game
+  })
+}
+
+test "a computer in a draft game buys nothing if its lead is the same either way" with scenarios {
+  with_tool(() => {
+    expect play("Ember\nClover\n\n\n\n\nquit\n", "--draft --seed 139") == transcripts.equal_leads
+  })
+}

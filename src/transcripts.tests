@@ -162,3 +162,284 @@ pub const refusals = """
   Bramble has 0 grief and 3 cheese.
 
   """
+
+pub const whole_game = """
+  WHO BELLS THE CAT
+
+  All the mice agree that the cat needs a bell. Nobody agrees who should go.
+
+  The players are Acorn (human) and Bramble (computer). The one with the least
+  grief after 1 round wins. The seed is 577.
+
+  {draft_rules}
+
+  === Round 1 of 1: Bramble is in the chair ===
+  Grief if we send:  Acorn  Bramble  Clover  Dusty  Ember
+    Acorn feels          5        3       2      1      0
+    Bramble feels        3        5       1      2      0
+    Clover feels         0        1       5      3      2
+    Dusty feels          0        2       3      5      1
+    Ember feels          2        1       3      0      5
+  Acorn has 0 grief and 3 cheese.
+  Bramble has 0 grief and 3 cheese.
+
+  In a last ballot:
+    Acorn would go in place of Bramble, Clover or Ember
+    Bramble would go in place of Clover
+    Clover would always be excused
+    Dusty would go in place of Acorn, Bramble or Clover
+    Ember would go in place of Bramble, Clover or Dusty
+
+  Bramble places Bramble first.
+  > Acorn, who comes second: Acorn, Clover, Dusty or Ember?
+    So far: Bramble. To see how each would go, type "try".
+  Acorn places Acorn second.
+  Bramble places Dusty third.
+  > Acorn, who comes fourth: Clover or Ember?
+    So far: Bramble, Acorn, Dusty. To see how each would go, type "try".
+  Acorn places Clover fourth.
+
+  The agenda is: Bramble, Acorn, Dusty, Clover, Ember.
+
+  Ballot 1 of 4: excuse Bramble or Acorn? Still to come: Dusty, Clover, Ember.
+    Excuse Bramble, likely with 3 others: Acorn should go (grief 5 for you).
+    Excuse Acorn, likely with 1 other:    Ember should go (grief 0 for you).
+  > Acorn, whom do you excuse? Enter alone means Acorn.
+    You have 3 cheese: "a 1" buys 1 extra vote. A tie excuses Acorn.
+    To excuse Bramble: 3 (Clover, Dusty, Ember)
+    To excuse Acorn:   2 (Acorn, Bramble)
+    Bramble is excused, and Acorn is on the hook.
+    ! Bramble would love to be excused, but votes to excuse Acorn for a better
+      ending. This way should send Ember (grief 0), and the other would send
+      Acorn (grief 3).
+    ! Ember is fonder of Acorn, but votes to excuse Bramble for a better ending.
+      This way should send Acorn (grief 2), and the other would send Ember (grief
+      5).
+
+  Ballot 2 of 4: excuse Acorn or Dusty? Still to come: Clover, Ember.
+    Excuse Acorn, likely with 1 other:    Ember should go (grief 0 for you).
+    Excuse Dusty, likely with 3 others:   Acorn should go (grief 5 for you).
+  > Acorn, whom do you excuse? Enter alone means Acorn.
+    You have 3 cheese: "a 1" buys 1 extra vote. A tie excuses Dusty.
+    To excuse Acorn:   2 (Acorn, Bramble)
+    To excuse Dusty:   3 (Clover, Dusty, Ember)
+    Dusty is excused, and Acorn is on the hook.
+    ! Ember is fonder of Acorn, but votes to excuse Dusty for a better ending.
+      This way should send Acorn (grief 2), and the other would send Ember (grief
+      5).
+
+  Ballot 3 of 4: excuse Acorn or Clover? Still to come: Ember.
+    Excuse Acorn, likely with 1 other:    Ember should go (grief 0 for you).
+    Excuse Clover, likely with 3 others:  Acorn should go (grief 5 for you).
+  > Acorn, whom do you excuse? Enter alone means Acorn.
+    You have 3 cheese: "a 1" buys 1 extra vote. A tie excuses Clover.
+    To excuse Acorn:   2 (Acorn, Bramble)
+    To excuse Clover:  3 (Clover, Dusty, Ember)
+    Clover is excused, and Acorn is on the hook.
+
+  Ballot 4 of 4: excuse Acorn or Ember? The other one goes.
+    Excuse Acorn, likely with 1 other:    Ember should go (grief 0 for you).
+    Excuse Ember, likely with 3 others:   Acorn should go (grief 5 for you).
+  > Acorn, whom do you excuse? Enter alone means Acorn.
+    You have 3 cheese: "a 1" buys 1 extra vote. A tie excuses Ember.
+    To excuse Acorn:   2 (Acorn, Bramble)
+    To excuse Ember:   3 (Clover, Dusty, Ember)
+    Ember is excused, and Acorn is on the hook.
+
+  Acorn must bell the cat, just as the agenda promised.
+  Acorn makes a short will, and tiptoes out along the baseboard.
+  Grief: Acorn +5, Bramble +3.
+
+  Acorn is home by dawn, a few whiskers short. By noon the cat has slipped the
+  bell, and by supper all the friendships have changed.
+
+  === Round 1 of 1: Acorn is in the chair (last night) ===
+  Grief if we send:  Acorn  Bramble  Clover  Dusty  Ember
+    Acorn feels          5        3       0      1      2
+    Bramble feels        2        5       0      1      3
+    Clover feels         0        2       5      3      1
+    Dusty feels          3        1       2      5      0
+    Ember feels          1        0       3      2      5
+  Acorn has 5 grief and 4 cheese.
+  Bramble has 3 grief and 4 cheese.
+
+  In a last ballot:
+    Acorn would go in place of Dusty or Ember
+    Bramble would go in place of Acorn, Clover or Dusty
+    Clover would go in place of Acorn, Dusty or Ember
+    Dusty would go in place of Ember
+    Ember would go in place of Bramble
+
+  > Acorn, who comes first: Acorn, Bramble, Clover, Dusty or Ember?
+    So far: nobody. To see how each would go, type "try".
+  Acorn places Bramble first.
+  Bramble places Ember second.
+  > Acorn, who comes third: Acorn, Clover or Dusty?
+    So far: Bramble, Ember. To see how each would go, type "try".
+  Acorn places Acorn third.
+  Bramble places Dusty fourth.
+
+  The agenda is: Bramble, Ember, Acorn, Dusty, Clover.
+
+  Ballot 1 of 4: excuse Bramble or Ember? Still to come: Acorn, Dusty, Clover.
+    Excuse Bramble, likely with 1 other:  Clover should go (grief 0 for you).
+    Excuse Ember, likely with 3 others:   Bramble should go (grief 3 for you).
+  > Acorn, whom do you excuse? Enter alone means Bramble.
+    You have 4 cheese: "b 1" buys 1 extra vote. A tie excuses Ember.
+    To excuse Bramble: 4 (Acorn, Bramble +2 bought)
+    To excuse Ember:   3 (Clover, Dusty, Ember)
+    Bramble is excused, and Ember is on the hook.
+    ! Clover is fonder of Bramble, but votes to excuse Ember for a better ending.
+      This way should send Bramble (grief 2), and the other would send Clover
+      (grief 5).
+    ! Dusty is fonder of Bramble, but votes to excuse Ember for a better ending.
+      This way should send Bramble (grief 1), and the other would send Clover
+      (grief 2).
+
+  Ballot 2 of 4: excuse Ember or Acorn? Still to come: Dusty, Clover.
+    Excuse Ember, likely with 3 others:   Clover should go (grief 0 for you).
+    Excuse Acorn, likely with 1 other:    Clover should go (grief 0 for you).
+  > Acorn, whom do you excuse? Enter alone means Acorn.
+    You have 4 cheese: "a 1" buys 1 extra vote. A tie excuses Acorn.
+    To excuse Ember:   3 (Bramble, Clover, Ember)
+    To excuse Acorn:   2 (Acorn, Dusty)
+    Ember is excused, and Acorn is on the hook.
+
+  Ballot 3 of 4: excuse Acorn or Dusty? Still to come: Clover.
+    Excuse Acorn, likely with 1 other:    Clover should go (grief 0 for you).
+    Excuse Dusty, likely with 3 others:   Clover should go (grief 0 for you).
+  > Acorn, whom do you excuse? Enter alone means Acorn.
+    You have 4 cheese: "a 1" buys 1 extra vote. A tie excuses Dusty.
+    To excuse Acorn:   2 (Acorn, Bramble)
+    To excuse Dusty:   3 (Clover, Dusty, Ember)
+    Dusty is excused, and Acorn is on the hook.
+
+  Ballot 4 of 4: excuse Acorn or Clover? The other one goes.
+    Excuse Acorn, likely with 2 others:   Clover should go (grief 0 for you).
+    Excuse Clover, likely with 2 others:  Acorn should go (grief 5 for you).
+  > Acorn, whom do you excuse? Enter alone means Acorn.
+    You have 4 cheese: "a 1" buys 1 extra vote. A tie excuses Clover.
+    To excuse Acorn:   3 (Acorn, Bramble, Dusty)
+    To excuse Clover:  2 (Clover, Ember)
+    Acorn is excused, and Clover is on the hook.
+
+  Clover must bell the cat, though the agenda was expected to send Bramble.
+  Clover muffles the bell in a sock, and slips under the pantry door.
+  Grief: Acorn +0, Bramble +0.
+
+  === At last, the bell stays on ===
+  Acorn has 5 grief and 4 cheese.
+  Bramble has 3 grief and 2 cheese.
+  Bramble wins!
+
+  """
+
+pub const equal_leads = """
+  WHO BELLS THE CAT
+
+  All the mice agree that the cat needs a bell. Nobody agrees who should go.
+
+  The players are Acorn (human) and Bramble (computer). The one with the least
+  grief after 3 rounds wins. The seed is 139.
+
+  {draft_rules}
+
+  === Round 1 of 3: Bramble is in the chair ===
+  Grief if we send:  Acorn  Bramble  Clover  Dusty  Ember
+    Acorn feels          5        1       3      2      0
+    Bramble feels        3        5       1      0      2
+    Clover feels         1        3       5      2      0
+    Dusty feels          0        3       1      5      2
+    Ember feels          0        3       2      1      5
+  Acorn has 0 grief and 3 cheese.
+  Bramble has 0 grief and 3 cheese.
+
+  In a last ballot:
+    Acorn would go in place of Bramble, Clover or Dusty
+    Bramble would always be excused
+    Clover would go in place of Bramble or Ember
+    Dusty would go in place of Bramble or Clover
+    Ember would go in place of Acorn, Bramble or Dusty
+
+  Bramble places Acorn first.
+  > Acorn, who comes second: Bramble, Clover, Dusty or Ember?
+    So far: Acorn. To see how each would go, type "try".
+  Acorn places Ember second.
+  Bramble places Dusty third.
+  > Acorn, who comes fourth: Bramble or Clover?
+    So far: Acorn, Ember, Dusty. To see how each would go, type "try".
+  Acorn places Clover fourth.
+
+  The agenda is: Acorn, Ember, Dusty, Clover, Bramble.
+
+  Ballot 1 of 4: excuse Acorn or Ember? Still to come: Dusty, Clover, Bramble.
+    Excuse Acorn, likely with 1 other:    Dusty should go (grief 2 for you).
+    Excuse Ember, likely with 3 others:   Acorn should go (grief 5 for you).
+  > Acorn, whom do you excuse? Enter alone means Acorn.
+    You have 3 cheese: "a 1" buys 1 extra vote. A tie excuses Ember.
+    To excuse Acorn:   2 (Acorn, Bramble)
+    To excuse Ember:   3 (Clover, Dusty, Ember)
+    Ember is excused, and Acorn is on the hook.
+    ! Clover is fonder of Acorn, but votes to excuse Ember for a better ending.
+      This way should send Acorn (grief 1), and the other would send Dusty (grief
+      2).
+
+  Ballot 2 of 4: excuse Acorn or Dusty? Still to come: Clover, Bramble.
+    Excuse Acorn, likely with 1 other:    Dusty should go (grief 2 for you).
+    Excuse Dusty, likely with 3 others:   Acorn should go (grief 5 for you).
+  > Acorn, whom do you excuse? Enter alone means Acorn.
+    You have 3 cheese: "a 1" buys 1 extra vote. A tie excuses Dusty.
+    To excuse Acorn:   2 (Acorn, Bramble)
+    To excuse Dusty:   3 (Clover, Dusty, Ember)
+    Dusty is excused, and Acorn is on the hook.
+
+  Ballot 3 of 4: excuse Acorn or Clover? Still to come: Bramble.
+    Excuse Acorn, likely with 1 other:    Clover should go (grief 3 for you).
+    Excuse Clover, likely with 3 others:  Acorn should go (grief 5 for you).
+  > Acorn, whom do you excuse? Enter alone means Acorn.
+    You have 3 cheese: "a 1" buys 1 extra vote. A tie excuses Clover.
+    To excuse Acorn:   2 (Acorn, Bramble)
+    To excuse Clover:  3 (Clover, Dusty, Ember)
+    Clover is excused, and Acorn is on the hook.
+
+  Ballot 4 of 4: excuse Acorn or Bramble? The other one goes.
+    Excuse Acorn, likely alone:           Bramble should go (grief 1 for you).
+    Excuse Bramble, likely with 4 others: Acorn should go (grief 5 for you).
+  > Acorn, whom do you excuse? Enter alone means Acorn.
+    You have 3 cheese: "a 1" buys 1 extra vote. A tie excuses Bramble.
+    To excuse Acorn:   1 (Acorn)
+    To excuse Bramble: 4 (Bramble, Clover, Dusty, Ember)
+    Bramble is excused, and Acorn is on the hook.
+
+  Acorn must bell the cat, just as the agenda promised.
+  Acorn makes a short will, and tiptoes out along the baseboard.
+  Grief: Acorn +5, Bramble +3.
+
+  Acorn is home by dawn, a few whiskers short. By noon the cat has slipped the
+  bell, and by supper all the friendships have changed.
+
+  === Round 1 of 3: Acorn is in the chair ===
+  Grief if we send:  Acorn  Bramble  Clover  Dusty  Ember
+    Acorn feels          5        3       1      2      0
+    Bramble feels        0        5       3      1      2
+    Clover feels         0        3       5      2      1
+    Dusty feels          1        0       3      5      2
+    Ember feels          3        1       0      2      5
+  Acorn has 5 grief and 4 cheese.
+  Bramble has 3 grief and 4 cheese.
+
+  In a last ballot:
+    Acorn would go in place of Clover, Dusty or Ember
+    Bramble would go in place of Acorn
+    Clover would go in place of Bramble or Dusty
+    Dusty would go in place of Bramble
+    Ember would go in place of Bramble, Clover or Dusty
+
+  > Acorn, who comes first: Acorn, Bramble, Clover, Dusty or Ember?
+    So far: nobody. To see how each would go, type "try".
+
+  The mice adjourn, and the cat goes unbelled.
+  Acorn has 5 grief and 4 cheese.
+  Bramble has 3 grief and 4 cheese.
+
+  """
