@@ -282,3 +282,23 @@ test "a computer in a draft game buys nothing if its lead is the same either way
     expect play("Ember\nClover\n\n\n\n\nquit\n", "--draft --seed 139") == transcripts.equal_leads
   })
 }
+
+test "three players draft in turn, from each chair" with scenarios {
+  with_tool(() => {
+    expect play("clover\n\n\n\n\nclover\nquit\n", "--draft --rivals 2 --rounds 1 --seed 171")
+      == transcripts.three_players
+  })
+}
+
+test "with five players, one gets no turn in the draft" with scenarios {
+  with_tool(() => {
+    expect play("", "--draft --rivals 4 --seed 21") == transcripts.five_players
+  })
+}
+
+test "without --draft, the chair still sets the whole agenda" with scenarios {
+  with_tool(() => {
+    expect play("clover\ntry cdabe\ncdabe\nc 1\nd\nquit\n", "--humans 2 --rounds 1 --seed 8")
+      == transcripts.no_draft
+  })
+}

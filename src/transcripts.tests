@@ -443,3 +443,269 @@ pub const equal_leads = """
   Bramble has 3 grief and 4 cheese.
 
   """
+
+pub const three_players = """
+  WHO BELLS THE CAT
+
+  All the mice agree that the cat needs a bell. Nobody agrees who should go.
+
+  The players are Acorn (human), Bramble (computer) and Clover (computer). The
+  one with the least grief after 1 round wins. The seed is 171.
+
+  {draft_rules}
+
+  === Round 1 of 1: Clover is in the chair ===
+  Grief if we send:  Acorn  Bramble  Clover  Dusty  Ember
+    Acorn feels          5        1       2      0      3
+    Bramble feels        2        5       0      1      3
+    Clover feels         1        2       5      3      0
+    Dusty feels          1        2       0      5      3
+    Ember feels          0        1       3      2      5
+  Acorn has 0 grief and 3 cheese.
+  Bramble has 0 grief and 3 cheese.
+  Clover has 0 grief and 3 cheese.
+
+  In a last ballot:
+    Acorn would go in place of Bramble, Dusty or Ember
+    Bramble would go in place of Clover, Dusty or Ember
+    Clover would go in place of Acorn or Ember
+    Dusty would go in place of Clover or Ember
+    Ember would always be excused
+
+  Clover places Acorn first.
+  Bramble places Ember second.
+  > Acorn, who comes third: Bramble, Clover or Dusty?
+    So far: Acorn, Ember. To see how each would go, type "try".
+  Acorn places Clover third.
+  Clover places Dusty fourth.
+
+  The agenda is: Acorn, Ember, Clover, Dusty, Bramble.
+
+  Ballot 1 of 4: excuse Acorn or Ember? Still to come: Clover, Dusty, Bramble.
+    Excuse Acorn, likely alone:           Bramble should go (grief 1 for you).
+    Excuse Ember, likely with 4 others:   Acorn should go (grief 5 for you).
+  > Acorn, whom do you excuse? Enter alone means Acorn.
+    You have 3 cheese: "a 1" buys 1 extra vote. A tie excuses Ember.
+    To excuse Acorn:   1 (Acorn)
+    To excuse Ember:   4 (Bramble, Clover, Dusty, Ember)
+    Ember is excused, and Acorn is on the hook.
+    ! Clover is fonder of Acorn, but votes to excuse Ember for a better ending.
+      This way should send Acorn (grief 1), and the other would send Bramble
+      (grief 2).
+
+  Ballot 2 of 4: excuse Acorn or Clover? Still to come: Dusty, Bramble.
+    Excuse Acorn, likely alone:           Bramble should go (grief 1 for you).
+    Excuse Clover, likely with 4 others:  Acorn should go (grief 5 for you).
+  > Acorn, whom do you excuse? Enter alone means Acorn.
+    You have 3 cheese: "a 1" buys 1 extra vote. A tie excuses Clover.
+    To excuse Acorn:   1 (Acorn)
+    To excuse Clover:  4 (Bramble, Clover, Dusty, Ember)
+    Clover is excused, and Acorn is on the hook.
+    ! Bramble is fonder of Acorn, but votes to excuse Clover for a better ending.
+      This way should send Acorn (grief 2), and the other would send Bramble
+      (grief 5).
+    ! Dusty is fonder of Acorn, but votes to excuse Clover for a better ending.
+      This way should send Acorn (grief 1), and the other would send Bramble
+      (grief 2).
+
+  Ballot 3 of 4: excuse Acorn or Dusty? Still to come: Bramble.
+    Excuse Acorn, likely alone:           Bramble should go (grief 1 for you).
+    Excuse Dusty, likely with 4 others:   Acorn should go (grief 5 for you).
+  > Acorn, whom do you excuse? Enter alone means Acorn.
+    You have 3 cheese: "a 1" buys 1 extra vote. A tie excuses Dusty.
+    To excuse Acorn:   1 (Acorn)
+    To excuse Dusty:   4 (Bramble, Clover, Dusty, Ember)
+    Dusty is excused, and Acorn is on the hook.
+    ! Bramble is fonder of Acorn, but votes to excuse Dusty for a better ending.
+      This way should send Acorn (grief 2), and the other would send Bramble
+      (grief 5).
+
+  Ballot 4 of 4: excuse Acorn or Bramble? The other one goes.
+    Excuse Acorn, likely alone:           Bramble should go (grief 1 for you).
+    Excuse Bramble, likely with 4 others: Acorn should go (grief 5 for you).
+  > Acorn, whom do you excuse? Enter alone means Acorn.
+    You have 3 cheese: "a 1" buys 1 extra vote. A tie excuses Bramble.
+    To excuse Acorn:   1 (Acorn)
+    To excuse Bramble: 4 (Bramble, Clover, Dusty, Ember)
+    Bramble is excused, and Acorn is on the hook.
+
+  Acorn must bell the cat, just as the agenda promised.
+  Acorn makes a short will, and tiptoes out along the baseboard.
+  Grief: Acorn +5, Bramble +2, Clover +1.
+
+  Acorn is home by dawn, a few whiskers short. By noon the cat has slipped the
+  bell, and by supper all the friendships have changed.
+
+  === Round 1 of 1: Bramble is in the chair ===
+  Grief if we send:  Acorn  Bramble  Clover  Dusty  Ember
+    Acorn feels          5        1       2      3      0
+    Bramble feels        0        5       3      1      2
+    Clover feels         3        1       5      0      2
+    Dusty feels          2        3       1      5      0
+    Ember feels          0        2       3      1      5
+  Acorn has 5 grief and 4 cheese.
+  Bramble has 2 grief and 4 cheese.
+  Clover has 1 grief and 4 cheese.
+
+  In a last ballot:
+    Acorn would go in place of Bramble, Clover or Dusty
+    Bramble would go in place of Clover
+    Clover would always be excused
+    Dusty would go in place of Bramble, Clover or Ember
+    Ember would go in place of Acorn, Bramble or Clover
+
+  Bramble places Bramble first.
+  > Acorn, who comes second: Acorn, Clover, Dusty or Ember?
+    So far: Bramble. To see how each would go, type "try".
+  Acorn places Clover second.
+  Clover places Dusty third.
+  Bramble places Ember fourth.
+
+  The agenda is: Bramble, Clover, Dusty, Ember, Acorn.
+
+  Ballot 1 of 4: excuse Bramble or Clover? Still to come: Dusty, Ember, Acorn.
+    Excuse Bramble, likely with 2 others: Ember should go (grief 0 for you).
+    Excuse Clover, likely with 2 others:  Ember should go (grief 0 for you).
+  > Acorn, whom do you excuse? Enter alone means Clover.
+    You have 4 cheese: "c 1" buys 1 extra vote. A tie excuses Clover.
+
+  The mice adjourn, and the cat goes unbelled.
+  Acorn has 5 grief and 4 cheese.
+  Bramble has 2 grief and 4 cheese.
+  Clover has 1 grief and 4 cheese.
+
+  """
+
+pub const five_players = """
+  WHO BELLS THE CAT
+
+  All the mice agree that the cat needs a bell. Nobody agrees who should go.
+
+  The players are Acorn (human), Bramble (computer), Clover (computer), Dusty
+  (computer) and Ember (computer). The one with the least grief after 3 rounds
+  wins. The seed is 21.
+
+  {draft_rules}
+
+  === Round 1 of 3: Ember is in the chair ===
+  Grief if we send:  Acorn  Bramble  Clover  Dusty  Ember
+    Acorn feels          5        0       1      3      2
+    Bramble feels        3        5       0      1      2
+    Clover feels         0        1       5      2      3
+    Dusty feels          1        2       3      5      0
+    Ember feels          2        1       3      0      5
+  Acorn has 0 grief and 3 cheese.
+  Bramble has 0 grief and 3 cheese.
+  Clover has 0 grief and 3 cheese.
+  Dusty has 0 grief and 3 cheese.
+  Ember has 0 grief and 3 cheese.
+
+  In a last ballot:
+    Acorn would go in place of Bramble or Clover
+    Bramble would go in place of Clover, Dusty or Ember
+    Clover would go in place of Dusty or Ember
+    Dusty would go in place of Acorn or Ember
+    Ember would go in place of Acorn
+
+  Ember places Ember first.
+  Dusty places Dusty second.
+  Clover places Acorn third.
+  Bramble places Bramble fourth.
+
+  The agenda is: Ember, Dusty, Acorn, Bramble, Clover.
+
+  Ballot 1 of 4: excuse Ember or Dusty? Still to come: Acorn, Bramble, Clover.
+    Excuse Ember, likely with 3 others:   Acorn should go (grief 5 for you).
+    Excuse Dusty, likely with 1 other:    Acorn should go (grief 5 for you).
+  > Acorn, whom do you excuse? Enter alone means Dusty.
+    You have 3 cheese: "d 1" buys 1 extra vote. A tie excuses Dusty.
+
+  The mice adjourn, and the cat goes unbelled.
+  Acorn has 0 grief and 3 cheese.
+  Bramble has 0 grief and 3 cheese.
+  Clover has 0 grief and 3 cheese.
+  Dusty has 0 grief and 3 cheese.
+  Ember has 0 grief and 3 cheese.
+
+  """
+
+pub const no_draft = """
+  WHO BELLS THE CAT
+
+  All the mice agree that the cat needs a bell. Nobody agrees who should go.
+
+  The players are Acorn (human) and Bramble (human). The one with the least grief
+  after 1 round wins. The seed is 8.
+
+  Each night, one player sets the agenda: an order of the five mice. Everyone
+  votes on which of the first two to excuse. The other stays on the hook and
+  faces the next mouse, and whoever is on the hook after the last ballot must
+  bell the cat. You then take the grief that the night's table shows.
+
+  Players start with 3 cheese, and get 1 more each later night. One cheese buys
+  one extra vote, in secret, win or lose. A tie excuses the newcomer.
+
+  Computer mice reason back from the last ballot, and vote for the ending they
+  like best. But they don't foresee cheese, and that's your chance.
+
+  Type "help" to see what you can say.
+
+  === Round 1 of 1: Bramble is in the chair ===
+  Grief if we send:  Acorn  Bramble  Clover  Dusty  Ember
+    Acorn feels          5        3       2      0      1
+    Bramble feels        0        5       1      3      2
+    Clover feels         3        2       5      0      1
+    Dusty feels          1        0       2      5      3
+    Ember feels          3        1       0      2      5
+  Acorn has 0 grief and 3 cheese.
+  Bramble has 0 grief and 3 cheese.
+
+  In a last ballot:
+    Acorn would go in place of Clover or Ember
+    Bramble would go in place of Acorn
+    Clover would go in place of Bramble, Dusty or Ember
+    Dusty would go in place of Acorn, Bramble or Ember
+    Ember would go in place of Bramble
+  > Bramble, put the five mice in order, as in "c a e b d".
+    To see how an order would go, begin with "try".
+  An agenda names each of the five mice once, as in "a b c d e".
+  > Bramble, put the five mice in order, as in "c a e b d".
+    To see how an order would go, begin with "try".
+  If everyone looks ahead, and nobody buys a vote:
+    Clover or Dusty:   Clover is excused, 3 to 2.
+    Dusty or Acorn:    Acorn is excused, 3 to 2.
+    Dusty or Bramble:  Bramble is excused, 3 to 2.
+    Dusty or Ember:    Ember is excused, 3 to 2.
+    Dusty goes. Grief: Acorn +0, Bramble +3.
+  > Bramble, put the five mice in order, as in "c a e b d".
+    To see how an order would go, begin with "try".
+
+  Bramble sets the agenda: Clover, Dusty, Acorn, Bramble, Ember.
+
+  Ballot 1 of 4: excuse Clover or Dusty? Still to come: Acorn, Bramble, Ember.
+    Excuse Clover, likely with 2 others:  Dusty should go (grief 0 for you).
+    Excuse Dusty, likely with 2 others:   Acorn should go (grief 5 for you).
+  > Acorn, whom do you excuse? Enter alone means Clover.
+    You have 3 cheese: "c 1" buys 1 extra vote. A tie excuses Dusty.
+    Excuse Clover, likely with 3 others:  Dusty should go (grief 3 for you).
+    Excuse Dusty, likely with 1 other:    Acorn should go (grief 0 for you).
+  > Bramble, whom do you excuse? Enter alone means Dusty.
+    You have 3 cheese: "d 1" buys 1 extra vote. A tie excuses Dusty.
+    To excuse Clover:  4 (Acorn +1 bought, Clover, Ember)
+    To excuse Dusty:   2 (Bramble, Dusty)
+    Clover is excused, and Dusty is on the hook.
+    ! Ember is fonder of Dusty, but votes to excuse Clover for a better ending.
+      This way should send Dusty (grief 2), and the other would send Acorn (grief
+      3).
+
+  Ballot 2 of 4: excuse Dusty or Acorn? Still to come: Bramble, Ember.
+    Excuse Dusty, likely with 2 others:   Acorn should go (grief 5 for you).
+    Excuse Acorn, likely with 2 others:   Dusty should go (grief 0 for you).
+  > Acorn, whom do you excuse? Enter alone means Acorn.
+    You have 2 cheese: "a 1" buys 1 extra vote. A tie excuses Acorn.
+
+  The mice adjourn, and the cat goes unbelled.
+  Acorn has 0 grief and 2 cheese.
+  Bramble has 0 grief and 3 cheese.
+
+  """
