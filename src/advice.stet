@@ -110,10 +110,34 @@ pub fn rules(has_drafts: Bool) -> Text {
     """
 }
 
-pub const commands = """
+pub fn help(has_drafts: Bool) -> Text {
+  arranging = if has_drafts { "{drafting}\n\n{draft_commands}" } else { chair_commands }
+  "{rules(has_drafts)}\n\n{arranging}\n{other_commands}"
+}
+
+const drafting = """
+  The chair places the first mouse, and the turn passes as the chair does. After
+  four turns, the mouse that's left goes last.
+
+  Your lead, for an ending, is the least total grief among the other players
+  minus your own, with that ending counted in. It may be negative. Computer
+  players place for the greatest lead, and only buy votes to improve it.
+  """
+
+const draft_commands = """
+  In the draft:
+    clover          place Clover next (\"c\" is enough)
+    try             see each mouse's likely ending, with your grief and lead
+    try clover      see how the night is expected to go if Clover is placed
+  """
+
+const chair_commands = """
   In the chair:
     c a e b d       set the agenda (\"caebd\" and whole names work too)
     try c a e b d   see how that agenda is expected to go
+  """
+
+const other_commands = """
   In a ballot:
     clover          vote to excuse Clover (\"c\" is enough)
     clover 2        the same, and buy 2 extra votes

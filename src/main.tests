@@ -169,6 +169,23 @@ test "help lists the commands, and mice shows the table again" with scenarios {
   })
 }
 
+test "help explains placing and leads in a draft game, and a whole agenda in any other"
+    with scenarios {
+  has_drafts = each(false, true)
+  with_tool(() => {
+    output = play("help\n", if has_drafts { "{short_game} --draft" } else { short_game })
+    for phrase in ["In the draft:", "Your lead, for an ending", "take turns placing"] {
+      expect output.contains(phrase) == has_drafts
+    }
+
+    for phrase in ["In the chair:", "set the agenda", "one player sets"] {
+      expect output.contains(phrase) != has_drafts
+    }
+
+    expect output.contains("In a ballot:") and output.lines().all(line => line.size < 80)
+  })
+}
+
 fn input_of(typed: [referee.Line]) -> Text { typed.map(line => "{line.text()}\n").join("") }
 
 fn refereed(setup: Setup, typed: [referee.Line]) -> referee.Outcome {

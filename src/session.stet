@@ -260,7 +260,7 @@ fn Session.ask(edit self, question: Str, friendships: Friendships) -> Reply {
     words = commands.words(@input.read_line() else fail Adjourned {})
     match words {
       ["quit"] => fail Adjourned {}
-      ["help"] | ["?"] => Console.print("{advice.rules(@state.has_drafts)}\n\n{advice.commands}")
+      ["help"] | ["?"] => Console.print(advice.help(@state.has_drafts))
       ["mice"] => Console.print(story.council(@state, friendships))
       ["try", ..] => return Reply { words: copy words[1..], is_trial: true }
       else => return Reply { words, is_trial: false }

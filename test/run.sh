@@ -3,6 +3,7 @@ set -e
 # Tests the built program, $PROGRAM. It runs in an empty folder.
 
 "$PROGRAM" --help | grep -q usage
+"$PROGRAM" --help | grep -q -e '--draft .*one mouse at a time'
 
 code=0
 "$PROGRAM" --humans 6 2> err || code=$?
