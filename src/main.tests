@@ -222,6 +222,32 @@ test "the referee agrees with a game whose input may end at any question" (
   with_tool(() => { _ = refereed(setup, referee.random_lines(seed, lines)) })
 }
 
+test "the referee agrees with any draft game among computer mice" (players: Players, seed: u32)
+    with scenarios {
+  setup = Setup { humans: 0, players, rounds: 2, seed, has_drafts: true }
+  with_tool(() => { expect refereed(setup, []) == :finished })
+}
+
+test "the referee agrees with a full-length draft game for each lineup that has humans"
+    with scenarios {
+  players = each(2..6)
+  humans = each(1..players + 1)
+  setup = Setup { humans, players, rounds: 3, seed: u32(10 * players + humans), has_drafts: true }
+  with_tool(() => {
+    expect refereed(setup, referee.random_lines(setup.seed, 2000)) == :finished
+  })
+}
+
+test "the referee agrees with a draft game whose input may end at any question" (
+  lineup: Lineup,
+  seed: u32,
+  lines: u8,
+) with scenarios {
+  players = lineup.humans + lineup.rivals
+  setup = Setup { humans: lineup.humans, players, rounds: 1, seed, has_drafts: true }
+  with_tool(() => { _ = refereed(setup, referee.random_lines(seed, lines)) })
+}
+
 test "the defaults are one human, three rounds and just enough rivals" with scenarios {
   (options, humans, players) = each(
     ("", 1, 2),
@@ -260,6 +286,7 @@ test "a seed gives the same friendships however you play" (seed: u32) with scena
     played = play(input_of(typed), "--humans 1 --rounds 2 --seed {seed}")
     watched = play("", "--humans 0 --rivals 4 --rounds 1 --seed {seed}")
     expect tables(played).size == 20 and tables(played) == tables(watched)
+    expect tables(play(input_of(typed), "--draft --rounds 2 --seed {seed}")) == tables(watched)
   })
 }
 

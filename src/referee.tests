@@ -6,15 +6,16 @@ import random
 const names: List<Text> = ["Acorn", "Bramble", "Clover", "Dusty", "Ember"]
 const seats: List<Int> = [0, 1, 2, 3, 4]
 
-pub data Setup { humans: Int, players: Int, rounds: Int, seed: u32 }
+pub data Setup { humans: Int, players: Int, rounds: Int, seed: u32, has_drafts: Bool = false }
 
 pub fn Setup.options(self) -> Text {
-  "--humans {@humans} --rivals {@players - @humans} --rounds {@rounds} --seed {@seed}"
+  draft = if @has_drafts { " --draft" } else { "" }
+  "--humans {@humans} --rivals {@players - @humans} --rounds {@rounds} --seed {@seed}{draft}"
 }
 
 // What a human types. Any line can come at any question, so many are refused.
 pub type Line = move(Move) | trial(Move) | mice | help | nonsense
-pub type Move = enter | vote(Cast) | agenda(List<Int>)
+pub type Move = enter | name(Int) | vote(Cast) | agenda(List<Int>)
 pub data Cast { excuses: Int, bought: Int = 0 }
 
 pub fn Line.text(self) -> Text {
@@ -30,6 +31,7 @@ pub fn Line.text(self) -> Text {
 fn Move.text(self) -> Text {
   match self {
     :enter => ""
+    :name(mouse) => names[mouse]
     :vote(vote) => "{names[vote.excuses]} {vote.bought}"
     :agenda(order) => named(order).join(" ")
   }
@@ -38,10 +40,11 @@ fn Move.text(self) -> Text {
 pub fn random_lines(seed: u32, count: Size) -> List<Line> {
   var rng = random.new(seed)
   List.filled_by(count, _ => {
-    move: Move = match rng.below(6) {
+    move: Move = match rng.below(8) {
       0 => :enter
       1 => :agenda(rng.sample(seats, 5))
       2 | 3 => :vote(Cast { excuses: rng.below(5) })
+      4 | 5 => :name(rng.below(5))
       else => :vote(Cast { excuses: rng.below(5), bought: rng.between(1, 4) })
     }
 
@@ -196,7 +199,14 @@ fn Referee.follow_night(edit self, round: Int, chair: Int) {
   @night = @read_table()
   @hear_standings()
 
-  var order = if chair < @setup.humans { @human_agenda(chair) } else { @computer_agenda(chair) }
+  var order = if @setup.has_drafts {
+    @follow_draft(chair)
+  } else if chair < @setup.humans {
+    @human_agenda(chair)
+  } else {
+    @computer_agenda(chair)
+  }
+
   predicted = @night.ending(order)
   while order.size > 1 { order = without(order, @follow_ballot(order)) }
 
@@ -298,9 +308,11 @@ fn Referee.allowed_bids(self, order: [Int], mouse: Int) -> List<Int> {
   sides = @night.shrewd_votes(order)
   side = sides[mouse]
   feels = @night.griefs[mouse]
-  stake = feels[@night.ending(without(order, opponent(order, side)))]
-    - feels[@night.ending(without(order, side))]
+  sent = @night.ending(without(order, side))
+  otherwise = @night.ending(without(order, opponent(order, side)))
+  stake = feels[otherwise] - feels[sent]
   if stake == 0 { return [0] }
+  if @setup.has_drafts and @lead(mouse, sent) <= @lead(mouse, otherwise) { return [0] }
 
   // Whether a bid wins, if the other side buys nothing or else all that it can.
   var bids = List<Int>()
@@ -390,7 +402,7 @@ fn Referee.next_move(edit self, question: Str) -> (Move, Bool) {
   }
 }
 
-fn Referee.human_agenda(edit self, chair: Int) -> List<Int> {
+fn Referee.hear_pairings(edit self) {
   @output.hear("In a last ballot:")
   for sent in seats {
     spared = seats.filter(other => other != sent and @night.ending([sent, other]) == sent)
@@ -403,12 +415,15 @@ fn Referee.human_agenda(edit self, chair: Int) -> List<Int> {
       }
     )
   }
+}
 
+fn Referee.human_agenda(edit self, chair: Int) -> List<Int> {
+  @hear_pairings()
   question = "> {names[chair]}, put the five mice in order, as in \"c a e b d\". "
     + "To see how an order would go, begin with \"try\"."
   loop {
     match @next_move(question) {
-      (:enter, _) =>
+      (:enter, _) | (:name(_), _) =>
         @output.hear("An agenda names each of the five mice once, as in \"a b c d e\".")
       (:vote(_), _) => @output.hear(unknown_mouse)
       (:agenda(order), true) => @hear_rehearsal(order)
@@ -445,14 +460,15 @@ fn Referee.human_vote(edit self, order: [Int], voter: Int) -> Cast {
       (:enter, true) => @hear_rehearsal(order)
       (:agenda(_), _) =>
         @output.hear("Name one mouse to excuse, and then any number of votes to buy.")
-      (:vote(vote), _) if not order[..2].has(vote.excuses) =>
+      (:name(mouse), _) | (:vote(Cast { excuses: mouse, .. }), _) if not order[..2].has(mouse) =>
         @output.hear("That mouse isn't in this ballot.")
       (:vote(vote), _) if vote.bought > @cheese[voter] =>
         @output.hear("You don't have that much cheese.")
       (:vote(vote), false) => return vote
-      (:vote(vote), true) => {
-        @output.hear("Suppose that {names[vote.excuses]} is excused.")
-        @hear_rehearsal(without(order, vote.excuses))
+      (:name(mouse), false) => return Cast { excuses: mouse }
+      (:name(mouse), true) | (:vote(Cast { excuses: mouse, .. }), true) => {
+        @output.hear("Suppose that {names[mouse]} is excused.")
+        @hear_rehearsal(without(order, mouse))
       }
     }
   }
@@ -471,4 +487,84 @@ fn Referee.hear_rehearsal(edit self, start: [Int]) {
 
   @output.hear("{names[order[0]]} goes. Grief:")
   @hear_griefs(order[0])
+}
+
+fn Referee.lead(self, player: Int, sent: Int) -> Int {
+  totals = seats.map(mouse => @scores[mouse] + @night.griefs[mouse][sent])
+  without(@players(), player).map(other => totals[other]).sorted()[0] - totals[player]
+}
+
+fn Referee.player_after(self, player: Int) -> Int {
+  if player == 0 { @setup.players - 1 } else { player - 1 }
+}
+
+fn unplaced(placed: [Int]) -> List<Int> { seats.filter(mouse => not placed.has(mouse)) }
+
+// The agenda that's expected if this player places this mouse, and the rest place as computers do.
+fn Referee.agenda_after(self, placed: [Int], player: Int, mouse: Int) -> List<Int> {
+  start = copy placed + [mouse]
+  if start.size == 4 { return start + unplaced(start) }
+
+  @best_agenda(start, @player_after(player))
+}
+
+// Narrows a player's choices by each of its wishes in turn.
+fn Referee.best_agenda(self, placed: [Int], player: Int) -> List<Int> {
+  feels = @night.griefs[player]
+  var choices = unplaced(placed).map(mouse => {
+    order = @agenda_after(placed, player, mouse)
+    (order, @night.ending(order))
+  })
+
+  greatest = choices.map(((_, sent)) => @lead(player, sent)).max()
+  choices.retain(((_, sent)) => @lead(player, sent) == greatest)
+  least = choices.map(((_, sent)) => feels[sent]).min()
+  choices.retain(((_, sent)) => feels[sent] == least)
+  choices.sort_by(((order, _)) => -feels[order[placed.size]])
+  choices[0].0
+}
+
+fn Referee.follow_draft(edit self, chair: Int) -> List<Int> {
+  if @setup.humans > 0 { @hear_pairings() }
+
+  var placed = List<Int>(), player = chair
+  for place in ["first", "second", "third", "fourth"] {
+    mouse = if player < @setup.humans {
+      @human_placement(placed, player, place)
+    } else {
+      @best_agenda(placed, player)[placed.size]
+    }
+
+    @output.hear("{names[player]} places {names[mouse]} {place}.")
+    placed.push(mouse)
+    player = @player_after(player)
+  }
+
+  order = placed + unplaced(placed)
+  @output.hear("The agenda is: {named(order).join(", ")}.")
+  order
+}
+
+fn Referee.human_placement(edit self, placed: [Int], player: Int, place: Str) -> Int {
+  so_far = if placed.is_empty() { "nobody" } else { named(placed).join(", ") }
+  question = "> {names[player]}, who comes {place}: {listed(named(unplaced(placed)), "or")}? "
+    + "So far: {so_far}. To see how each would go, type \"try\"."
+  loop {
+    match @next_move(question) {
+      (:enter, true) => for mouse in unplaced(placed) {
+        sent = @night.ending(@agenda_after(placed, player, mouse))
+        @output.hear("Place {names[mouse]}: {names[sent]} should go")
+        @output.hear("(grief {@night.griefs[player][sent]} for you, lead {@lead(player, sent)}).")
+      }
+      (:enter, false) | (:vote(_), _) | (:agenda(_), _) =>
+        @output.hear("Name one mouse to place next.")
+      (:name(mouse), _) if placed.has(mouse) => @output.hear("That mouse is already on the agenda.")
+      (:name(mouse), false) => return mouse
+      (:name(mouse), true) => {
+        order = @agenda_after(placed, player, mouse)
+        @output.hear("The agenda should be: {named(order).join(", ")}.")
+        @hear_rehearsal(order)
+      }
+    }
+  }
 }

@@ -26,18 +26,32 @@ tail -n 1 out | grep -q win
 test "$(grep -c 'is excused, and' out)" = 1
 
 # In 10,000 nights with five players, every printed tally adds up, and each night sends one mouse.
-"$PROGRAM" --humans 0 --rivals 5 --rounds 2000 --seed 1 > out
-test "$(grep -c 'must bell the cat,' out)" = 10000
-awk '
-  function check(    words, count, i, sum) {
-    count = split(line, words, /[ (),]+/)
-    for (i = 6; i <= count; i++) {
-      if (words[i] ~ /^[A-E]/) { sum++; mice++ }
-      if (words[i] ~ /^\+/) sum += substr(words[i], 2)
+for draft in "" --draft; do
+  "$PROGRAM" --humans 0 --rivals 5 --rounds 2000 --seed 1 $draft > out
+  test "$(grep -c 'must bell the cat,' out)" = 10000
+  awk '
+    function check(    words, count, i, sum) {
+      count = split(line, words, /[ (),]+/)
+      for (i = 6; i <= count; i++) {
+        if (words[i] ~ /^[A-E]/) { sum++; mice++ }
+        if (words[i] ~ /^\+/) sum += substr(words[i], 2)
+      }
+      if (sum != words[5]) { print "wrong tally: " line; wrong = 1 }
+      line = ""
     }
-    if (sum != words[5]) { print "wrong tally: " line; wrong = 1 }
-    line = ""
+    /^  To excuse/ || line != "" { line = line $0; if (line ~ /\)$/) check() }
+    END { exit wrong || mice != 10000 * 4 * 5 }
+  ' out
+done
+
+# In each of the draft game's nights, the agenda is the four mice as they were placed, and the fifth.
+awk '
+  / places / { placed = placed $3 ", " }
+  /^The agenda is:/ {
+    if (placed != $4 " " $5 " " $6 " " $7 " ") wrong = 1
+    if (!(/Acorn/ && /Bramble/ && /Clover/ && /Dusty/ && /Ember/) || NF != 8) wrong = 1
+    placed = ""
+    agendas++
   }
-  /^  To excuse/ || line != "" { line = line $0; if (line ~ /\)$/) check() }
-  END { exit wrong || mice != 10000 * 4 * 5 }
+  END { exit wrong || agendas != 10000 }
 ' out
