@@ -86,6 +86,9 @@ pub fn Game.cheese(self, mouse: Mouse) -> Cheese { @larders[Int(mouse)] }
 pub fn Game.grief(self, mouse: Mouse) -> Int { @griefs[Int(mouse)] }
 
 pub fn Game.stakes(self, friendships: Friendships) -> Stakes {
+  claim result.friendships == friendships and result.players == @lineup.players().size
+  claim every mouse: Mouse { result.totals[Int(mouse)] == @grief(mouse) }
+
   Stakes { friendships, players: @lineup.humans + @lineup.rivals, totals: @griefs }
 }
 
@@ -218,8 +221,8 @@ spec fn Game.is_allowed_bid(self, outlook: Forecast, mouse: Mouse, bid: Int) -> 
   side = outlook.shrewd_side(mouse)
   tonight = @stakes(outlook.friendships)
   if @has_drafts
-      and tonight.lead(mouse, outlook.ending(side))
-        <= tonight.lead(mouse, outlook.ending(side.other())) {
+      and tonight.exact_lead(mouse, outlook.ending(side))
+        <= tonight.exact_lead(mouse, outlook.ending(side.other())) {
     bid == 0
   } else {
     computer.is_sensible_bid(outlook, mouse, @larders, @nights_left() == 1, bid)

@@ -77,7 +77,7 @@ fn Session.play_night(edit self) {
 
   chair = @state.chair()
   agenda = if @state.has_drafts {
-    @draft_agenda(friendships, chair)
+    @draft_agenda(friendships)
   } else if @state.lineup.is_human(chair) {
     @ask_agenda(friendships, chair)
   } else {
@@ -129,11 +129,11 @@ fn Session.ask_agenda(edit self, friendships: Friendships, chair: Mouse) -> Agen
   }
 }
 
-fn Session.draft_agenda(edit self, friendships: Friendships, chair: Mouse) -> Agenda {
+fn Session.draft_agenda(edit self, friendships: Friendships) -> Agenda {
   if @state.lineup.humans > 0 { announce(advice.pairings(friendships)) }
   Console.print("")
 
-  var draft = Draft(@state.stakes(friendships), chair)
+  var draft = Draft(@state.stakes(friendships), @state.chair())
   while not draft.is_over() {
     mouse = if @state.lineup.is_human(draft.placer()) {
       @ask_placement(draft)
