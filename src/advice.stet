@@ -35,6 +35,8 @@ pub fn placement_question(draft: Draft) -> Text {
 
 // Where each mouse would lead, if it were placed next.
 pub fn prospects(draft: Draft) -> Text {
+  proved require not draft.is_over()
+
   placer = draft.placer()
   lines = draft.unplaced().map(mouse => {
     sent = prospect.of_placing(draft, mouse).sent

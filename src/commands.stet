@@ -42,6 +42,17 @@ pub fn agenda(typed: [Text]) -> Agenda {
 
 // Reads the name of the mouse to place next in a draft.
 pub fn placement(typed: [Text], placed: [Mouse]) -> Mouse {
+  claim if succeeds {
+    typed.size == 1 and result.name.starts_with(typed[0]) and not placed.has(result)
+  }
+
+  // An unplaced mouse's name alone is always accepted.
+  claim every mouse: Mouse {
+    if typed.size == 1 and typed[0] == mouse.name and not placed.has(mouse) {
+      succeeds and result == mouse
+    }
+  }
+
   [name] = typed else fail Mistake.bad_placement
   mouse = mouse_named(name)
   if placed.has(mouse) { fail Mistake.already_placed }

@@ -41,7 +41,7 @@ pub fn Draft.unplaced(self) -> List<Mouse> {
 
 // The draft once this mouse has been placed next.
 pub fn Draft.placing(self, mouse: Mouse) -> Draft {
-  require not @is_over() and not @placed.has(mouse)
+  proved require not @is_over() and not @placed.has(mouse)
 
   // No mouse moves, and the turn passes to the seat below, or from Acorn to the last player.
   claim result.placed == @placed + [mouse] and result.stakes == @stakes and result.chair == @chair
@@ -52,7 +52,7 @@ pub fn Draft.placing(self, mouse: Mouse) -> Draft {
 }
 
 pub fn Draft.agenda(self) -> Agenda {
-  require @is_over()
+  proved require @is_over()
   claim result[..4] == @placed and not @placed.has(result[4])
 
   order = copy @placed + @unplaced()

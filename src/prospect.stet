@@ -95,7 +95,7 @@ spec fn Prospect.is_reasoned(self, draft: Draft) -> Bool {
 }
 
 pub fn of_placing(draft: Draft, mouse: Mouse) -> Prospect {
-  require not draft.is_over() and not draft.placed.has(mouse)
+  proved require not draft.is_over() and not draft.placed.has(mouse)
   claim result.mouse == mouse and result.is_reasoned(draft)
 
   next = draft.placing(mouse)
@@ -106,7 +106,7 @@ pub fn of_placing(draft: Draft, mouse: Mouse) -> Prospect {
 
 // What a computer places, if it's the placer.
 pub fn best(draft: Draft) -> Prospect {
-  require not draft.is_over()
+  proved require not draft.is_over()
   claim is_best(draft, result.mouse) and result.is_reasoned(draft)
 
   // No other mouse is predicted to give it a greater lead.

@@ -40,7 +40,16 @@ fn Session.play_night(edit self) {
     Game.hold_ballot.calls.size == 4 and @state.nights_played() == (old @state).nights_played() + 1
   }
 
-  // The agenda that's announced is the chair's own.
+  // Only a draft game has a draft, and the agenda that it announces is the drafted one.
+  claim before Session.draft_agenda(_, dealt) {
+    (old @state).has_drafts and last Game.begin_night returned tonight and tonight == dealt
+  }
+
+  claim before story.drafted_agenda(order) {
+    last Session.draft_agenda returned given and given == order
+  }
+
+  // In any other game, the agenda that's announced is the chair's own.
   claim before story.agenda(chair, order) {
     chair == (old @state).chair()
       and if (old @state).lineup.is_human(chair) {
@@ -130,11 +139,50 @@ fn Session.ask_agenda(edit self, friendships: Friendships, chair: Mouse) -> Agen
 }
 
 fn Session.draft_agenda(edit self, friendships: Friendships) -> Agenda {
+  claim identical(@state, old @state)
+
+  // The turns come in order, from tonight's chair. A human places the mouse that it has just named,
+  // and a computer the best one for tonight's friendships and scores.
+  claim before story.placement(draft, mouse) {
+    draft.stakes == (old @state).stakes(friendships)
+      and draft.chair == (old @state).chair()
+      and draft.placed.size == story.placement.calls.size
+      and if (old @state).lineup.is_human(draft.placer()) {
+        last Session.ask_placement(_, asked) returned given and asked == draft and given == mouse
+      } else {
+        prospect.is_best(draft, mouse)
+      }
+  }
+
+  // Four mice are announced, and each ends up in the place that was announced for it.
+  claim if succeeds {
+    story.placement.calls.size == 4 and every story.placement(draft, mouse) returned _ {
+      draft.placed.size < 4 and result[draft.placed.size] == mouse
+    }
+  }
+
+  // Among computers, the agenda is the one that was predicted before the first turn.
+  claim if succeeds and @state.lineup.humans == 0 {
+    result == prospect.reasoned_agenda(@state.stakes(friendships), @state.chair(), [])
+  }
+
   if @state.lineup.humans > 0 { announce(advice.pairings(friendships)) }
   Console.print("")
 
   var draft = Draft(@state.stakes(friendships), @state.chair())
   while not draft.is_over() {
+    invariant identical(@state, old @state)
+    invariant draft.stakes == @state.stakes(friendships) and draft.chair == @state.chair()
+    invariant draft.placed.size == story.placement.calls.size
+    invariant every story.placement(earlier, mouse) returned _ {
+      earlier.placed.size < draft.placed.size and draft.placed[earlier.placed.size] == mouse
+    }
+
+    invariant if @state.lineup.humans == 0 {
+      prospect.reasoned_agenda(draft.stakes, draft.chair, draft.placed)
+        == prospect.reasoned_agenda(draft.stakes, draft.chair, [])
+    }
+
     mouse = if @state.lineup.is_human(draft.placer()) {
       @ask_placement(draft)
     } else {
@@ -145,10 +193,24 @@ fn Session.draft_agenda(edit self, friendships: Friendships) -> Agenda {
     draft = draft.placing(mouse)
   }
 
+  proof prospect.finished_draft_is_predicted(draft)
   draft.agenda()
 }
 
 fn Session.ask_placement(edit self, draft: Draft) -> Mouse {
+  proved require not draft.is_over()
+
+  // Asking changes nothing, however many lines are refused or only tried.
+  claim identical(@state, old @state)
+
+  // The mouse is an unplaced one, and is named in the last reply, which wasn't a trial.
+  claim if succeeds {
+    not draft.placed.has(result)
+      and last Session.ask returned reply
+      and not reply.is_trial
+      and commands.placement(reply.words, draft.placed) == result
+  }
+
   friendships = draft.stakes.friendships
   loop {
     reply = @ask(advice.placement_question(draft), friendships)
