@@ -160,7 +160,6 @@ proof fn best_is_predicted(draft: Draft, mouse: Mouse) {
     sent_after(draft, :dusty),
     sent_after(draft, :ember),
   ]
-  prove every other: Mouse { endings[Int(other)] == sent_after(draft, other) }
   prove is_favorite(draft.stakes, placer, draft.placed, endings, mouse)
   prove every other: Mouse {
     other == mouse or not is_favorite(draft.stakes, placer, draft.placed, endings, other)

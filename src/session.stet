@@ -171,16 +171,9 @@ fn Session.draft_agenda(edit self, friendships: Friendships) -> Agenda {
 
   var draft = Draft(@state.stakes(friendships), @state.chair())
   while not draft.is_over() {
-    invariant identical(@state, old @state)
-    invariant draft.stakes == @state.stakes(friendships) and draft.chair == @state.chair()
     invariant draft.placed.size == story.placement.calls.size
     invariant every story.placement(earlier, mouse) returned _ {
       earlier.placed.size < draft.placed.size and draft.placed[earlier.placed.size] == mouse
-    }
-
-    invariant if @state.lineup.humans == 0 {
-      prospect.reasoned_agenda(draft.stakes, draft.chair, draft.placed)
-        == prospect.reasoned_agenda(draft.stakes, draft.chair, [])
     }
 
     mouse = if @state.lineup.is_human(draft.placer()) {
