@@ -55,3 +55,6 @@ awk '
   }
   END { exit wrong || agendas != 10000 }
 ' out
+
+# Without --draft, this game prints just what it did before there were drafts.
+test "$("$PROGRAM" --humans 0 --rivals 5 --rounds 2000 --seed 1 | cksum)" = "3055059373 22006547"
