@@ -57,4 +57,4 @@ With `--draft`:
   when no human gets a turn.
 - A human places a mouse by one name. An empty line, several words, a mouse that's placed already and
   any other word are refused, after `try` too, and the same player is asked again. `try` alone lists
-  where each unplaced mouse would lead.
+  each unplaced mouse's predicted ending. A lead is printed with a sign only if it's negative.

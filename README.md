@@ -8,6 +8,7 @@ would hate to send. You scheme over the order of the votes, and spend cheese to 
     tmp/main --seed 3 --rounds 1    # a short game, with the same friendships every time
     tmp/main --humans 2 --rivals 1  # two people at one keyboard, and a computer rival
     tmp/main --humans 0             # watch the computer play itself
+    tmp/main --draft                # the players build each agenda together, in any lineup
 
 ## How to play
 
@@ -45,15 +46,32 @@ They don't foresee cheese, though. Lead them to a close ballot, and then buy it.
 | `try clover` | the same, supposing that Clover is excused, whether or not you can bring that about |
 | `mice`, `help`, `quit` | see the table again, see the rules, or leave |
 
+## Drafting the agenda
+
+With `--draft`, nobody sets a whole agenda. The chair places its first mouse, and the turn passes as
+the chair does: down the seats, and from Acorn to the last player. After four turns the remaining
+mouse goes last, so with five players one gets no turn. A seed deals the same friendships either way.
+
+Your *lead*, for an ending, is the least total grief among the other players minus your own, with
+that ending's grief counted in for everyone. It may be negative. In a draft game, rivals play to win.
+They reason back from the last turn, and place the mouse that gives them the greatest lead. They still
+vote by their own grief, but only buy votes for a branch that gives them a greater lead than the other.
+
+| Type | To |
+|-|-|
+| `clover` or `c` | place Clover next |
+| `try` | list each unplaced mouse, with its predicted ending and your grief and lead for that |
+| `try clover` | see the agenda that's predicted if Clover is placed, and how it's expected to go |
+
 ## What's proved
 
 **Ballots**
 - Each side's tally is the mice that voted for it plus the extra votes that they bought, and the
   candidate with more votes is excused. A tie excuses the newcomer.
 - Each extra vote costs its buyer exactly one cheese, and nobody buys more than it can pay for.
-- A night starts from the agenda that its chair gave, and has four ballots if it's played out. One
-  mouse is then chosen, it's the only one that was never excused, and it's the one that everyone
-  grieves for.
+- A night starts from the agenda that its chair gave or its players drafted, and has four ballots if
+  it's played out. One mouse is then chosen, it's the only one that was never excused, and it's the
+  one that everyone grieves for.
 - A vote counts as surprising exactly when it goes against the voter's feelings, or for a predicted
   ending that the voter likes less. An explanation is written for each such vote, and for no other.
   What it says, and that it's printed, are only tested.
@@ -68,12 +86,27 @@ They don't foresee cheese, though. Lead them to a close ballot, and then buy it.
 - A computer's bid keeps to the limits in NOTES.md, and the limit on its spending is lifted on the
   game's last night and no other. That its bids and agendas vary is only tested.
 
+**Drafts**
+- Only a game with drafts has one. Its chair places first, and the turn passes down the seats, and
+  from Acorn to the last player.
+- Each mouse is placed exactly once. Four are chosen by the player whose turn it is, each stays in the
+  place where it was put, and the one left over goes last.
+- A lead is as defined above, from the players' scores and that night's friendships.
+- A computer player never places a mouse when another is predicted to give it a greater lead. Among
+  equals it takes the ending that grieves it least, and then the mouse that it's fondest of.
+- A draft's prediction is what you'd get by following every choice at every later turn. It stays the
+  same when the predicted mouse is placed, and after the last turn it's the agenda itself. From there,
+  the ballots' prediction holds as above. That `try` prints these predictions is only tested.
+- In a draft game, a computer buys no votes unless its branch gives it a greater lead than the other.
+  If it does, the usual limits apply.
+
 **Your turn**
 - No cheese, score or turn changes while you're being asked, however many lines are refused or tried.
 - Your move is the one in your last reply, which is never a trial, and a vote is checked against your
-  own cheese. A blank line votes for the ending that's best for you and buys nothing, and no other
-  line counts as blank. It's only tested that other lines are read rightly, and that the question's
-  words are right.
+  own cheese. In a ballot, a blank line votes for the ending that grieves you least and buys nothing,
+  and no other line counts as blank. It's only tested that other lines are read rightly, and that the
+  question's words are right.
+- In a draft, an unplaced mouse's name is always accepted, and a placed mouse never is.
 - Each human is asked for its vote, and has its own answer counted.
 
 **The score**
@@ -85,18 +118,20 @@ They don't foresee cheese, though. Lead them to a close ballot, and then buy it.
 - The leaders are exactly the players with the least grief. If there's just one, the verdict says
   that it wins. The wording of a shared win is only tested.
 
-The proofs stop at these steps. Apart from a night's agenda, ballots and chosen mouse, it's only
-tested that a game takes the steps in the right order, with that night's friendships. Nor is it
+The proofs stop at these steps. Apart from a night's draft, agenda, ballots and chosen mouse, it's
+only tested that a game takes the steps in the right order, with that night's friendships. Nor is it
 proved that the game never panics.
 
 **Checked as the game runs:** an agenda names each mouse once, each mouse ranks all five with no ties
 and itself dearest, and a deal is thrown back if most would rather send one mouse than any other.
 
 **Only tested:** the rest of what's printed, the options and exit codes, that a seed gives the same
-friendships however you play, that a human's vote has no effect on a computer's in the same ballot,
-and that every deal leaves the chair at least three mice to choose from.
+friendships however you play, that a game without `--draft` prints what it did before there were
+drafts, that a human's vote has no effect on a computer's in the same ballot, and that every deal
+leaves the chair at least three mice to choose from.
 
 Much of that testing is done by src/referee.tests, a plain model of the rules that shares no code
-with the game. It follows whole games, for every lineup and with random lines typed, and checks each
-question, refusal, trial, agenda, bid, tally, explanation, score and winner that's printed. So if you
-reword one of those, reword it there too.
+with the game. It follows whole games, for every lineup, with and without drafts and with random lines
+typed, and checks each question, refusal, trial, placement, agenda, bid, tally, explanation, score and
+winner that's printed. So if you reword one of those, reword it there too, and in the sample games in
+src/transcripts.tests. test/run.sh has a checksum of one long game, which would change too.
