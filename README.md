@@ -106,7 +106,7 @@ vote by their own grief, but only buy votes for a branch that gives them a great
   own cheese. In a ballot, a blank line votes for the ending that grieves you least and buys nothing,
   and no other line counts as blank. It's only tested that other lines are read rightly, and that the
   question's words are right.
-- In a draft, an unplaced mouse's name is always accepted, and a placed mouse never is.
+- In a draft, a mouse that's placed already is never accepted.
 - Each human is asked for its vote, and has its own answer counted.
 
 **The score**
