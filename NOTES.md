@@ -1,7 +1,9 @@
 # Notes
 
 ## Open questions
-None. The owner has settled the seven that were here, and they're now among the rules below.
+- What should `enough` or `sure` do when it takes more cheese than I have? The ticket doesn't say.
+  For now the vote is refused, as too large a number is, since buying fewer would break rule 11.
+  After `try` the number is still told, though `try clover 9` is refused if I have less than 9.
 
 ## Rules that must always hold
 1. Each tally equals the mice voting plus the extra votes bought, and the side with more votes wins.
@@ -16,6 +18,10 @@ None. The owner has settled the seven that were here, and they're now among the 
 9. A computer player never places a mouse when another is predicted to give it a greater lead. That
    prediction comes true if everyone places and votes as predicted and nobody buys a vote.
 10. Without `--draft`, no rule of the draft has any effect on a game, or on what a seed repeats.
+11. With `enough`, my mouse is excused if the others take their predicted sides and buy nothing. With
+    `sure`, it's excused if they take those sides, whatever they buy.
+12. Neither word buys a vote more than that takes.
+13. The number for either word never depends on what another human has typed in the same ballot.
 
 ## Other rules
 - All five mice vote and can be sent. Two to five are players, who chair, hold cheese and can win.
@@ -37,6 +43,10 @@ None. The owner has settled the seven that were here, and they're now among the 
   stake. If that or its cheese isn't enough, it buys none.
 - A computer mouse never sees a human's vote before it casts its own. Humans who share a keyboard can
   see each other's, unless they look away. The printed seed repeats the computers' bids too.
+- `enough` and `sure` count my own vote for the mouse that I name, whichever side I was predicted to
+  take. `sure` counts all the cheese of each other player who's predicted to vote against that mouse,
+  even a computer that wouldn't spend it. It's the cheese that each had when the ballot began.
+- Those two words are typed in full, in either case, and only in place of a vote's number.
 - Players who tie for the least grief share the win. Leftover cheese is worth nothing.
 - A seed gives the same friendships however you play, with or without `--draft`.
 - `?` is short for `help`. Commas count as spaces, but a line of nothing but commas is refused.
