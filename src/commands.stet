@@ -1,7 +1,8 @@
 // Reads what a human types. Case doesn't matter, and a name can be cut short to its initial.
-import ./ballot { Cheese, Side, Vote }
+import ./ballot { Cheese, Side }
 import ./meeting { Agenda, Motion }
 import ./mice { Mouse }
+import ./purchase { Aim }
 
 pub table Mistake   | message: Str {
   unknown_mouse     | "I don't know that mouse. Type \"help\" to see what you can say."
@@ -59,20 +60,26 @@ pub fn placement(typed: [Text], placed: [Mouse]) -> Mouse {
   mouse
 }
 
-// Reads "NAME" or "NAME EXTRA", which may begin with "excuse".
-pub fn vote(typed: [Text], motion: Motion, cheese: Cheese) -> Vote {
-  claim if succeeds { result.extra <= cheese }
+// A vote as it was typed, with a number of extra votes or a word that asks for them to be counted.
+pub data Request { excuses: Side, amount: Amount = :exactly(0) }
+pub type Amount = exactly(Cheese) | counted(Aim)
+
+// Reads "NAME" or "NAME AMOUNT", which may begin with "excuse".
+pub fn vote(typed: [Text], motion: Motion, cheese: Cheese) -> Request {
+  claim if succeeds and result.amount is :exactly(extra) { extra <= cheese }
 
   // A candidate's name alone is always accepted, and buys nothing.
   claim every side: Side {
     if typed.size == 1 and typed[0] == motion.candidate(side).name {
-      succeeds and motion.candidate(result.excuses) == motion.candidate(side) and result.extra == 0
+      succeeds
+        and motion.candidate(result.excuses) == motion.candidate(side)
+        and result.amount == :exactly(0)
     }
   }
 
   match typed[Int(typed.first() == "excuse")..] {
-    [name] => Vote { excuses: side_named(name, motion) }
-    [name, amount] => Vote { excuses: side_named(name, motion), extra: extra_votes(amount, cheese) }
+    [name] => Request { excuses: side_named(name, motion) }
+    [name, word] => Request { excuses: side_named(name, motion), amount: amount(word, cheese) }
     else => fail Mistake.bad_vote
   }
 }
@@ -82,11 +89,13 @@ fn side_named(word: Str, motion: Motion) -> Side {
   Side.all.first_where(side => motion.candidate(side) == mouse) else fail Mistake.not_a_candidate
 }
 
-fn extra_votes(word: Str, cheese: Cheese) -> Cheese {
+fn amount(word: Str, cheese: Cheese) -> Amount {
+  if Aim.from_name(word) is some(aim) { return :counted(aim) }
+
   digits = word.trim_prefix("+")
   if digits.is_empty() or not digits.bytes.all(byte => byte.is_digit()) { fail Mistake.bad_vote }
 
   // Digits that don't fit in an Int are more than anyone has.
-  if digits.to_int() is some(extra) and extra <= cheese { return extra }
+  if digits.to_int() is some(extra) and extra <= cheese { return :exactly(extra) }
   fail Mistake.too_little_cheese
 }

@@ -1,6 +1,6 @@
 const question = Motion { holder: :clover, newcomer: :acorn, waiting: [:ember] }
 
-fn read_vote(line: [u8]) -> Vote { vote(words(line), question, 3) }
+fn read_vote(line: [u8]) -> Request { vote(words(line), question, 3) }
 
 expect words(each("", " ", " \t\r")).is_empty()
 
@@ -28,10 +28,10 @@ test "a placement that can't be made says why" {
 }
 
 test "a vote names a candidate, and may buy extra votes" {
-  expect read_vote("c") == Vote { excuses: :holder }
-  expect read_vote("Acorn 0") == Vote { excuses: :newcomer }
-  expect read_vote("excuse clover +2") == Vote { excuses: :holder, extra: 2 }
-  expect read_vote("a 3") == Vote { excuses: :newcomer, extra: 3 }
+  expect read_vote("c") == Request { excuses: :holder }
+  expect read_vote("Acorn 0") == Request { excuses: :newcomer }
+  expect read_vote("excuse clover +2") == Request { excuses: :holder, amount: :exactly(2) }
+  expect read_vote("a 3") == Request { excuses: :newcomer, amount: :exactly(3) }
 }
 
 test "a vote that can't be cast says why" {
@@ -42,11 +42,26 @@ test "a vote that can't be cast says why" {
   expect read_vote(each("a -1", "a +", "a 1.5", "a c", "a 1 1", "excuse", "")) fails :bad_vote
 }
 
+test "enough or sure can stand in place of the number" {
+  expect read_vote(each("clover enough", "excuse C ENOUGH", "cl,Enough"))
+    == Request { excuses: :holder, amount: :counted(:enough) }
+  expect read_vote(each("acorn sure", "Excuse a Sure"))
+    == Request { excuses: :newcomer, amount: :counted(:sure) }
+}
+
+test "enough and sure are typed in full, after a candidate's name" {
+  expect read_vote(each("enough", "sure", "excuse enough", "sure a")) fails :unknown_mouse
+  expect read_vote(
+    each("a en", "a s", "a surely", "a +sure", "a sure 1", "a 1 sure", "a enough sure")
+  ) fails :bad_vote
+  expect read_vote(each("ember enough", "e sure")) fails :not_a_candidate
+}
+
 test "any line is read or refused" (line: List<u8>) {
   _ = agenda(words(line)) catch _ { return }
 }
 
-test "any vote that's read is affordable" (prefix: Bool, line: List<u8>) {
+test "any number that's read is affordable" (prefix: Bool, line: List<u8>) {
   read = read_vote(if prefix { concat(["a ", line]) } else { line }) catch _ { return }
-  expect read.extra <= 3
+  if read.amount is :exactly(extra) { expect extra <= 3 }
 }

@@ -346,3 +346,25 @@ test "without --draft, the chair still sets the whole agenda" with scenarios {
       == transcripts.no_draft
   })
 }
+
+// With the agenda "abcde", every mouse but Bramble is predicted to excuse Acorn in the first
+// ballot.
+const two_humans = "--humans 2 --rounds 1 --seed 8"
+
+test "a word that takes more cheese than the voter has is refused, as that number is"
+    with scenarios {
+  with_tool(() => {
+    // Bramble needs 3 for a tie, and 6 to be sure of one.
+    refused = play("abcde\na\nb sure\nb enough\n", two_humans)
+    expect refused == play("abcde\na\nb 6\nb 3\n", two_humans)
+    expect refused.count("You don't have that much cheese.") == 1
+    expect refused.contains("To excuse Bramble: 4 (Bramble +3 bought)")
+  })
+}
+
+test "enough buys nothing for a winning side, and a tie for the newcomer" with scenarios {
+  with_tool(() => {
+    expect play("abcde\na enough\n\nclover enough\n\nquit\n", "--humans 2 --rounds 1 --seed 8")
+      == transcripts.enough
+  })
+}

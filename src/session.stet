@@ -10,6 +10,7 @@ import ./meeting { Agenda, Meeting }
 import ./mice { Friendships, Mouse }
 import ./minutes
 import ./prospect
+import ./purchase
 import ./story
 
 type Session { state: Game, input: io.Reader }
@@ -266,7 +267,13 @@ fn Session.ask_vote(edit self, outlook: Forecast, meeting: Meeting, voter: Mouse
       and if reply.words.is_empty() {
         result.excuses == outlook.shrewd_side(voter) and result.extra == 0
       } else {
-        commands.vote(reply.words, outlook.motion, @state.cheese(voter)) == result
+        spec request = commands.vote(reply.words, outlook.motion, @state.cheese(voter))
+        result.excuses == request.excuses
+          and result.extra == match request.amount {
+            :exactly(extra) => extra
+            :counted(aim) =>
+              purchase.votes_needed(outlook, @state.larders, voter, request.excuses, aim)
+          }
       }
   }
 
@@ -281,16 +288,27 @@ fn Session.ask_vote(edit self, outlook: Forecast, meeting: Meeting, voter: Mouse
       continue
     }
 
-    vote = commands.vote(reply.words, outlook.motion, cheese) catch mistake {
+    request = commands.vote(reply.words, outlook.motion, cheese) catch mistake {
       Console.print(mistake.message)
       continue
     }
 
-    if not reply.is_trial { return vote }
+    // Nobody pays until all have answered, so the larders give away no other human's answer.
+    extra = match request.amount {
+      :exactly(number) => number
+      :counted(aim) => purchase.votes_needed(outlook, @state.larders, voter, request.excuses, aim)
+    }
+
+    if not reply.is_trial {
+      if extra <= cheese { return Vote { excuses: request.excuses, extra } }
+
+      Console.print(Mistake.too_little_cheese.message)
+      continue
+    }
 
     var imagined = copy meeting
-    imagined.excuse(vote.excuses)
-    Console.print("Suppose that {outlook.motion.candidate(vote.excuses).title} is excused.")
+    imagined.excuse(request.excuses)
+    Console.print("Suppose that {outlook.motion.candidate(request.excuses).title} is excused.")
     @rehearse(outlook.friendships, imagined)
   }
 }

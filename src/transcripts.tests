@@ -15,6 +15,21 @@ const draft_rules = """
   Type "help" to see what you can say.
   """
 
+const chair_rules = """
+  Each night, one player sets the agenda: an order of the five mice. Everyone
+  votes on which of the first two to excuse. The other stays on the hook and
+  faces the next mouse, and whoever is on the hook after the last ballot must
+  bell the cat. You then take the grief that the night's table shows.
+
+  Players start with 3 cheese, and get 1 more each later night. One cheese buys
+  one extra vote, in secret, win or lose. A tie excuses the newcomer.
+
+  Computer mice reason back from the last ballot, and vote for the ending they
+  like best. But they don't foresee cheese, and that's your chance.
+
+  Type "help" to see what you can say.
+  """
+
 pub const trials = """
   WHO BELLS THE CAT
 
@@ -637,18 +652,7 @@ pub const no_draft = """
   The players are Acorn (human) and Bramble (human). The one with the least grief
   after 1 round wins. The seed is 8.
 
-  Each night, one player sets the agenda: an order of the five mice. Everyone
-  votes on which of the first two to excuse. The other stays on the hook and
-  faces the next mouse, and whoever is on the hook after the last ballot must
-  bell the cat. You then take the grief that the night's table shows.
-
-  Players start with 3 cheese, and get 1 more each later night. One cheese buys
-  one extra vote, in secret, win or lose. A tie excuses the newcomer.
-
-  Computer mice reason back from the last ballot, and vote for the ending they
-  like best. But they don't foresee cheese, and that's your chance.
-
-  Type "help" to see what you can say.
+  {chair_rules}
 
   === Round 1 of 1: Bramble is in the chair ===
   Grief if we send:  Acorn  Bramble  Clover  Dusty  Ember
@@ -703,6 +707,81 @@ pub const no_draft = """
     Excuse Acorn, likely with 2 others:   Dusty should go (grief 0 for you).
   > Acorn, whom do you excuse? Enter alone means Acorn.
     You have 2 cheese: "a 1" buys 1 extra vote. A tie excuses Acorn.
+
+  The mice adjourn, and the cat goes unbelled.
+  Acorn has 0 grief and 2 cheese.
+  Bramble has 0 grief and 3 cheese.
+
+  """
+
+pub const enough = """
+  WHO BELLS THE CAT
+
+  All the mice agree that the cat needs a bell. Nobody agrees who should go.
+
+  The players are Acorn (human) and Bramble (human). The one with the least grief
+  after 1 round wins. The seed is 8.
+
+  {chair_rules}
+
+  === Round 1 of 1: Bramble is in the chair ===
+  Grief if we send:  Acorn  Bramble  Clover  Dusty  Ember
+    Acorn feels          5        3       2      0      1
+    Bramble feels        0        5       1      3      2
+    Clover feels         3        2       5      0      1
+    Dusty feels          1        0       2      5      3
+    Ember feels          3        1       0      2      5
+  Acorn has 0 grief and 3 cheese.
+  Bramble has 0 grief and 3 cheese.
+
+  In a last ballot:
+    Acorn would go in place of Clover or Ember
+    Bramble would go in place of Acorn
+    Clover would go in place of Bramble, Dusty or Ember
+    Dusty would go in place of Acorn, Bramble or Ember
+    Ember would go in place of Bramble
+  > Bramble, put the five mice in order, as in "c a e b d".
+    To see how an order would go, begin with "try".
+
+  Bramble sets the agenda: Acorn, Bramble, Clover, Dusty, Ember.
+
+  Ballot 1 of 4: excuse Acorn or Bramble? Still to come: Clover, Dusty, Ember.
+    Excuse Acorn, likely with 3 others:   Clover should go (grief 2 for you).
+    Excuse Bramble, likely with 1 other:  Clover should go (grief 2 for you).
+  > Acorn, whom do you excuse? Enter alone means Acorn.
+    You have 3 cheese: "a 1" buys 1 extra vote. A tie excuses Bramble.
+    Excuse Acorn, likely with 4 others:   Clover should go (grief 1 for you).
+    Excuse Bramble, likely alone:         Clover should go (grief 1 for you).
+  > Bramble, whom do you excuse? Enter alone means Bramble.
+    You have 3 cheese: "b 1" buys 1 extra vote. A tie excuses Bramble.
+    To excuse Acorn:   4 (Acorn, Clover, Dusty, Ember)
+    To excuse Bramble: 1 (Bramble)
+    Acorn is excused, and Bramble is on the hook.
+
+  Ballot 2 of 4: excuse Bramble or Clover? Still to come: Dusty, Ember.
+    Excuse Bramble, likely with 3 others: Clover should go (grief 2 for you).
+    Excuse Clover, likely with 1 other:   Dusty should go (grief 0 for you).
+  > Acorn, whom do you excuse? Enter alone means Clover.
+    You have 3 cheese: "c 1" buys 1 extra vote. A tie excuses Clover.
+    Excuse Bramble, likely with 2 others: Clover should go (grief 1 for you).
+    Excuse Clover, likely with 2 others:  Dusty should go (grief 3 for you).
+  > Bramble, whom do you excuse? Enter alone means Bramble.
+    You have 3 cheese: "b 1" buys 1 extra vote. A tie excuses Clover.
+    To excuse Bramble: 3 (Bramble, Dusty, Ember)
+    To excuse Clover:  3 (Acorn +1 bought, Clover)
+    A tie favors the newcomer. Clover is excused, and Bramble is on the hook.
+    ! Acorn is fonder of Bramble, but votes to excuse Clover for a better ending.
+      This way should send Dusty (grief 0), and the other would send Clover
+      (grief 2).
+    ! Dusty is fonder of Clover, but votes to excuse Bramble for a better ending.
+      This way should send Clover (grief 2), and the other would send Dusty
+      (grief 5).
+
+  Ballot 3 of 4: excuse Bramble or Dusty? Still to come: Ember.
+    Excuse Bramble, likely with 2 others: Dusty should go (grief 0 for you).
+    Excuse Dusty, likely with 2 others:   Ember should go (grief 1 for you).
+  > Acorn, whom do you excuse? Enter alone means Bramble.
+    You have 2 cheese: "b 1" buys 1 extra vote. A tie excuses Dusty.
 
   The mice adjourn, and the cat goes unbelled.
   Acorn has 0 grief and 2 cheese.
