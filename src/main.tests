@@ -368,3 +368,28 @@ test "enough buys nothing for a winning side, and a tie for the newcomer" with s
       == transcripts.enough
   })
 }
+
+test "two humans buy by enough and by sure in one ballot" with scenarios {
+  with_tool(() => {
+    expect play(
+      "abcde\n\n\n\n\nexcuse C ENOUGH\ndusty Sure\nquit\n",
+      "--humans 2 --rounds 1 --seed 8",
+    ) == transcripts.both_words
+  })
+}
+
+test "sure works in a draft game, but not while placing a mouse" with scenarios {
+  with_tool(() => {
+    expect play(
+      "dusty enough\ndusty\nbramble\n\n\n\nacorn sure\nquit\n",
+      "--draft --rounds 1 --seed 15",
+    ) == transcripts.sure_in_a_draft
+  })
+}
+
+test "sure counts a computer's cheese, though it won't spend any" with scenarios {
+  with_tool(() => {
+    expect play("dusty\nbramble\ndusty sure\nquit\n", "--draft --seed 1")
+      == transcripts.sure_against_a_computer
+  })
+}
