@@ -73,6 +73,8 @@ pub fn vote_question(outlook: Forecast, voter: Mouse, cheese: Cheese) -> Text {
   "{question}\n  You have {cheese} cheese: {example}. A tie excuses {outlook.motion.newcomer.title}."
 }
 
+pub fn price(extra: Cheese) -> Text { "That takes {extra.with_noun("extra vote", "extra votes")}." }
+
 // How the rest of a meeting is expected to go, if nobody buys a vote.
 pub fn rehearsal(friendships: Friendships, start: Meeting, players: [Mouse]) -> Text {
   var meeting = copy start, lines = List<Text>()

@@ -86,8 +86,22 @@ fn events(output: Str) -> List<Text> {
 
 test "a line that's refused, or that only asks for advice, costs nothing" with scenarios {
   with_tool(() => {
-    noise =
-      each("squeak", "a 99", "b 99", "a b c", "a -1", "help", "mice", "try", "try a 1", "try edcba")
+    noise = each(
+      "squeak",
+      "a 99",
+      "b 99",
+      "a b c",
+      "a -1",
+      "help",
+      "mice",
+      "try",
+      "try a 1",
+      "try edcba",
+      "try a enough",
+      "try b sure",
+      "enough",
+      "a en",
+    )
     plain = play(moves.join("\n") + "\n")
     expect plain.contains("the bell stays on")
 
@@ -391,5 +405,39 @@ test "sure counts a computer's cheese, though it won't spend any" with scenarios
   with_tool(() => {
     expect play("dusty\nbramble\ndusty sure\nquit\n", "--draft --seed 1")
       == transcripts.sure_against_a_computer
+  })
+}
+
+test "a voter tries both words, and is refused any other use of them" with scenarios {
+  with_tool(() => {
+    expect play(
+      "abcde\ntry a enough\ntry b enough\nenough\na en\na sure 1\nc enough\ntry a sure\na sure\nb 3\nquit\n",
+      "--humans 2 --rounds 1 --seed 8",
+    ) == transcripts.counted_trials
+  })
+}
+
+test "sure takes no account of what another human has just typed" with scenarios {
+  with_tool(() => {
+    expect play("deabc\nd 1\ntry e sure\ne sure\nd 2\nquit\n", "--humans 3 --rounds 1 --seed 6")
+      == transcripts.secret_answer
+  })
+}
+
+test "a trial tells the number even if the voter can't afford it" with scenarios {
+  with_tool(() => {
+    output = play("abcde\na\ntry b sure\n", two_humans)
+    expect output.contains("\nThat takes 6 extra votes.\nSuppose that Bramble is excused.\n")
+    expect output.replace("That takes 6 extra votes.\n", "")
+      == play("abcde\na\ntry b\n", two_humans)
+  })
+}
+
+test "the number is the same whatever an earlier human typed in that ballot" with scenarios {
+  earlier = each("", "a 3", "a enough", "a sure", "b", "b 3", "b enough", "b sure", "b 4\na 2")
+  with_tool(() => {
+    output = play("abcde\n{earlier}\ntry b enough\ntry b sure\ntry a sure\n", two_humans)
+    expect output.lines().filter(line => line.starts_with("That takes"))
+      == ["That takes 3 extra votes.", "That takes 6 extra votes.", "That takes 0 extra votes."]
   })
 }

@@ -306,6 +306,8 @@ fn Session.ask_vote(edit self, outlook: Forecast, meeting: Meeting, voter: Mouse
       continue
     }
 
+    if request.amount is :counted(_) { Console.print(advice.price(extra)) }
+
     var imagined = copy meeting
     imagined.excuse(request.excuses)
     Console.print("Suppose that {outlook.motion.candidate(request.excuses).title} is excused.")

@@ -1054,3 +1054,178 @@ pub const sure_against_a_computer = """
   Bramble has 0 grief and 3 cheese.
 
   """
+
+pub const counted_trials = """
+  WHO BELLS THE CAT
+
+  All the mice agree that the cat needs a bell. Nobody agrees who should go.
+
+  The players are Acorn (human) and Bramble (human). The one with the least grief
+  after 1 round wins. The seed is 8.
+
+  {chair_rules}
+
+  === Round 1 of 1: Bramble is in the chair ===
+  Grief if we send:  Acorn  Bramble  Clover  Dusty  Ember
+    Acorn feels          5        3       2      0      1
+    Bramble feels        0        5       1      3      2
+    Clover feels         3        2       5      0      1
+    Dusty feels          1        0       2      5      3
+    Ember feels          3        1       0      2      5
+  Acorn has 0 grief and 3 cheese.
+  Bramble has 0 grief and 3 cheese.
+
+  In a last ballot:
+    Acorn would go in place of Clover or Ember
+    Bramble would go in place of Acorn
+    Clover would go in place of Bramble, Dusty or Ember
+    Dusty would go in place of Acorn, Bramble or Ember
+    Ember would go in place of Bramble
+  > Bramble, put the five mice in order, as in "c a e b d".
+    To see how an order would go, begin with "try".
+
+  Bramble sets the agenda: Acorn, Bramble, Clover, Dusty, Ember.
+
+  Ballot 1 of 4: excuse Acorn or Bramble? Still to come: Clover, Dusty, Ember.
+    Excuse Acorn, likely with 3 others:   Clover should go (grief 2 for you).
+    Excuse Bramble, likely with 1 other:  Clover should go (grief 2 for you).
+  > Acorn, whom do you excuse? Enter alone means Acorn.
+    You have 3 cheese: "a 1" buys 1 extra vote. A tie excuses Bramble.
+  That takes 0 extra votes.
+  Suppose that Acorn is excused.
+  If everyone looks ahead, and nobody buys a vote:
+    Bramble or Clover: Bramble is excused, 3 to 2.
+    Clover or Dusty:   Dusty is excused, 3 to 2.
+    Clover or Ember:   Ember is excused, 3 to 2.
+    Clover goes. Grief: Acorn +2, Bramble +1.
+  > Acorn, whom do you excuse? Enter alone means Acorn.
+    You have 3 cheese: "a 1" buys 1 extra vote. A tie excuses Bramble.
+  That takes 1 extra vote.
+  Suppose that Bramble is excused.
+  If everyone looks ahead, and nobody buys a vote:
+    Acorn or Clover:   Acorn is excused, 3 to 2.
+    Clover or Dusty:   Dusty is excused, 3 to 2.
+    Clover or Ember:   Ember is excused, 3 to 2.
+    Clover goes. Grief: Acorn +2, Bramble +1.
+  > Acorn, whom do you excuse? Enter alone means Acorn.
+    You have 3 cheese: "a 1" buys 1 extra vote. A tie excuses Bramble.
+  I don't know that mouse. Type "help" to see what you can say.
+  > Acorn, whom do you excuse? Enter alone means Acorn.
+    You have 3 cheese: "a 1" buys 1 extra vote. A tie excuses Bramble.
+  Name one mouse to excuse, and then any number of votes to buy.
+  > Acorn, whom do you excuse? Enter alone means Acorn.
+    You have 3 cheese: "a 1" buys 1 extra vote. A tie excuses Bramble.
+  Name one mouse to excuse, and then any number of votes to buy.
+  > Acorn, whom do you excuse? Enter alone means Acorn.
+    You have 3 cheese: "a 1" buys 1 extra vote. A tie excuses Bramble.
+  That mouse isn't in this ballot.
+  > Acorn, whom do you excuse? Enter alone means Acorn.
+    You have 3 cheese: "a 1" buys 1 extra vote. A tie excuses Bramble.
+  That takes 1 extra vote.
+  Suppose that Acorn is excused.
+  If everyone looks ahead, and nobody buys a vote:
+    Bramble or Clover: Bramble is excused, 3 to 2.
+    Clover or Dusty:   Dusty is excused, 3 to 2.
+    Clover or Ember:   Ember is excused, 3 to 2.
+    Clover goes. Grief: Acorn +2, Bramble +1.
+  > Acorn, whom do you excuse? Enter alone means Acorn.
+    You have 3 cheese: "a 1" buys 1 extra vote. A tie excuses Bramble.
+    Excuse Acorn, likely with 4 others:   Clover should go (grief 1 for you).
+    Excuse Bramble, likely alone:         Clover should go (grief 1 for you).
+  > Bramble, whom do you excuse? Enter alone means Bramble.
+    You have 3 cheese: "b 1" buys 1 extra vote. A tie excuses Bramble.
+    To excuse Acorn:   5 (Acorn +1 bought, Clover, Dusty, Ember)
+    To excuse Bramble: 4 (Bramble +3 bought)
+    Acorn is excused, and Bramble is on the hook.
+
+  Ballot 2 of 4: excuse Bramble or Clover? Still to come: Dusty, Ember.
+    Excuse Bramble, likely with 3 others: Clover should go (grief 2 for you).
+    Excuse Clover, likely with 1 other:   Dusty should go (grief 0 for you).
+  > Acorn, whom do you excuse? Enter alone means Clover.
+    You have 2 cheese: "c 1" buys 1 extra vote. A tie excuses Clover.
+
+  The mice adjourn, and the cat goes unbelled.
+  Acorn has 0 grief and 2 cheese.
+  Bramble has 0 grief and 0 cheese.
+
+  """
+
+pub const secret_answer = """
+  WHO BELLS THE CAT
+
+  All the mice agree that the cat needs a bell. Nobody agrees who should go.
+
+  The players are Acorn (human), Bramble (human) and Clover (human). The one with
+  the least grief after 1 round wins. The seed is 6.
+
+  {chair_rules}
+
+  === Round 1 of 1: Clover is in the chair ===
+  Grief if we send:  Acorn  Bramble  Clover  Dusty  Ember
+    Acorn feels          5        1       2      0      3
+    Bramble feels        0        5       1      3      2
+    Clover feels         1        0       5      2      3
+    Dusty feels          0        1       2      5      3
+    Ember feels          3        1       2      0      5
+  Acorn has 0 grief and 3 cheese.
+  Bramble has 0 grief and 3 cheese.
+  Clover has 0 grief and 3 cheese.
+
+  In a last ballot:
+    Acorn would go in place of Clover, Dusty or Ember
+    Bramble would go in place of Acorn, Clover or Ember
+    Clover would go in place of Ember
+    Dusty would go in place of Bramble, Clover or Ember
+    Ember would always be excused
+  > Clover, put the five mice in order, as in "c a e b d".
+    To see how an order would go, begin with "try".
+
+  Clover sets the agenda: Dusty, Ember, Acorn, Bramble, Clover.
+
+  Ballot 1 of 4: excuse Dusty or Ember? Still to come: Acorn, Bramble, Clover.
+    Excuse Dusty, likely with 2 others:   Bramble should go (grief 1 for you).
+    Excuse Ember, likely with 2 others:   Dusty should go (grief 0 for you).
+  > Acorn, whom do you excuse? Enter alone means Ember.
+    You have 3 cheese: "e 1" buys 1 extra vote. A tie excuses Ember.
+    Excuse Dusty, likely with 2 others:   Bramble should go (grief 5 for you).
+    Excuse Ember, likely with 2 others:   Dusty should go (grief 3 for you).
+  > Bramble, whom do you excuse? Enter alone means Ember.
+    You have 3 cheese: "e 1" buys 1 extra vote. A tie excuses Ember.
+  That takes 2 extra votes.
+  Suppose that Ember is excused.
+  If everyone looks ahead, and nobody buys a vote:
+    Dusty or Acorn:    Acorn is excused, 3 to 2.
+    Dusty or Bramble:  Bramble is excused, 3 to 2.
+    Dusty or Clover:   Clover is excused, 3 to 2.
+    Dusty goes. Grief: Acorn +0, Bramble +3, Clover +2.
+  > Bramble, whom do you excuse? Enter alone means Ember.
+    You have 3 cheese: "e 1" buys 1 extra vote. A tie excuses Ember.
+    Excuse Dusty, likely with 1 other:    Bramble should go (grief 0 for you).
+    Excuse Ember, likely with 3 others:   Dusty should go (grief 2 for you).
+  > Clover, whom do you excuse? Enter alone means Dusty.
+    You have 3 cheese: "d 1" buys 1 extra vote. A tie excuses Ember.
+    To excuse Dusty:   6 (Acorn +1 bought, Clover +2 bought, Dusty)
+    To excuse Ember:   4 (Bramble +2 bought, Ember)
+    Dusty is excused, and Ember is on the hook.
+    ! Acorn is fonder of Ember, but votes to excuse Dusty with no gain in sight.
+      This way should send Bramble (grief 1), and the other would send Dusty
+      (grief 0).
+    ! Bramble is fonder of Dusty, but votes to excuse Ember for a better ending.
+      This way should send Dusty (grief 3), and the other would send Bramble
+      (grief 5).
+    ! Clover is fonder of Ember, but votes to excuse Dusty for a better ending.
+      This way should send Bramble (grief 0), and the other would send Dusty
+      (grief 2).
+
+  Ballot 2 of 4: excuse Ember or Acorn? Still to come: Bramble, Clover.
+    Excuse Ember, likely with 4 others:   Bramble should go (grief 1 for you).
+    Excuse Acorn, likely alone:           Bramble should go (grief 1 for you).
+  > Acorn, whom do you excuse? Enter alone means Acorn.
+    You have 2 cheese: "a 1" buys 1 extra vote. A tie excuses Acorn.
+
+  The mice adjourn, and the cat goes unbelled.
+  Acorn has 0 grief and 2 cheese.
+  Bramble has 0 grief and 1 cheese.
+  Clover has 0 grief and 1 cheese.
+
+  """
