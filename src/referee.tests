@@ -15,7 +15,8 @@ pub fn Setup.options(self) -> Text {
 
 // What a human types. Any line can come at any question, so many are refused.
 pub type Line = move(Move) | trial(Move) | mice | help | nonsense
-pub type Move = enter | name(Int) | vote(Cast) | agenda(List<Int>)
+pub type Move = enter | name(Int) | vote(Cast) | counted(Int, Word) | agenda(List<Int>)
+pub type Word = enough | sure
 pub data Cast { excuses: Int, bought: Int = 0 }
 
 pub fn Line.text(self) -> Text {
@@ -33,6 +34,7 @@ fn Move.text(self) -> Text {
     :enter => ""
     :name(mouse) => names[mouse]
     :vote(vote) => "{names[vote.excuses]} {vote.bought}"
+    :counted(mouse, word) => "{names[mouse]} {word.name}"
     :agenda(order) => named(order).join(" ")
   }
 }
@@ -40,11 +42,13 @@ fn Move.text(self) -> Text {
 pub fn random_lines(seed: u32, count: Size) -> List<Line> {
   var rng = random.new(seed)
   List.filled_by(count, _ => {
-    move: Move = match rng.below(8) {
+    move: Move = match rng.below(10) {
       0 => :enter
       1 => :agenda(rng.sample(seats, 5))
       2 | 3 => :vote(Cast { excuses: rng.below(5) })
       4 | 5 => :name(rng.below(5))
+      6 => :counted(rng.below(5), :enough)
+      7 => :counted(rng.below(5), :sure)
       else => :vote(Cast { excuses: rng.below(5), bought: rng.between(1, 4) })
     }
 
@@ -425,7 +429,7 @@ fn Referee.human_agenda(edit self, chair: Int) -> List<Int> {
     match @next_move(question) {
       (:enter, _) | (:name(_), _) =>
         @output.hear("An agenda names each of the five mice once, as in \"a b c d e\".")
-      (:vote(_), _) => @output.hear(unknown_mouse)
+      (:vote(_), _) | (:counted(_, _), _) => @output.hear(unknown_mouse)
       (:agenda(order), true) => @hear_rehearsal(order)
       (:agenda(order), false) => {
         @output.hear("{names[chair]} sets the agenda: {named(order).join(", ")}.")
@@ -460,18 +464,45 @@ fn Referee.human_vote(edit self, order: [Int], voter: Int) -> Cast {
       (:enter, true) => @hear_rehearsal(order)
       (:agenda(_), _) =>
         @output.hear("Name one mouse to excuse, and then any number of votes to buy.")
-      (:name(mouse), _) | (:vote(Cast { excuses: mouse, .. }), _) if not order[..2].has(mouse) =>
-        @output.hear("That mouse isn't in this ballot.")
+      (:name(mouse), _) | (:vote(Cast { excuses: mouse, .. }), _) | (:counted(mouse, _), _)
+        if not order[..2].has(mouse) => @output.hear("That mouse isn't in this ballot.")
       (:vote(vote), _) if vote.bought > @cheese[voter] =>
         @output.hear("You don't have that much cheese.")
       (:vote(vote), false) => return vote
       (:name(mouse), false) => return Cast { excuses: mouse }
-      (:name(mouse), true) | (:vote(Cast { excuses: mouse, .. }), true) => {
-        @output.hear("Suppose that {names[mouse]} is excused.")
-        @hear_rehearsal(without(order, mouse))
+      (:name(mouse), true) | (:vote(Cast { excuses: mouse, .. }), true) =>
+        @hear_branch(order, mouse)
+      (:counted(mouse, word), false) => {
+        bought = @fewest_votes(order, voter, mouse, word)
+        if bought <= @cheese[voter] { return Cast { excuses: mouse, bought } }
+
+        @output.hear("You don't have that much cheese.")
+      }
+      (:counted(mouse, word), true) => {
+        number = @fewest_votes(order, voter, mouse, word)
+        @output.hear("That takes {number} extra {if number == 1 { "vote" } else { "votes" }}.")
+        @hear_branch(order, mouse)
       }
     }
   }
+}
+
+// Buys one vote after another, until the candidate would be excused.
+fn Referee.fewest_votes(self, order: [Int], voter: Int, candidate: Int, word: Word) -> Int {
+  var votes = @night.shrewd_votes(order).map(excuses => Cast { excuses })
+  votes[voter].excuses = candidate
+  for other in without(@players(), voter) {
+    if word == :sure and votes[other].excuses != candidate { votes[other].bought = @cheese[other] }
+  }
+
+  while winner(votes, order) != candidate { votes[voter].bought += 1 }
+
+  votes[voter].bought
+}
+
+fn Referee.hear_branch(edit self, order: [Int], excused: Int) {
+  @output.hear("Suppose that {names[excused]} is excused.")
+  @hear_rehearsal(without(order, excused))
 }
 
 fn Referee.hear_rehearsal(edit self, start: [Int]) {
@@ -556,7 +587,7 @@ fn Referee.human_placement(edit self, placed: [Int], player: Int, place: Str) ->
         @output.hear("Place {names[mouse]}: {names[sent]} should go")
         @output.hear("(grief {@night.griefs[player][sent]} for you, lead {@lead(player, sent)}).")
       }
-      (:enter, false) | (:vote(_), _) | (:agenda(_), _) =>
+      (:enter, false) | (:vote(_), _) | (:counted(_, _), _) | (:agenda(_), _) =>
         @output.hear("Name one mouse to place next.")
       (:name(mouse), _) if placed.has(mouse) => @output.hear("That mouse is already on the agenda.")
       (:name(mouse), false) => return mouse
