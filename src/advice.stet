@@ -143,10 +143,15 @@ const chair_commands = """
 
 const other_commands = """
   In a ballot:
-    clover          vote to excuse Clover (\"c\" is enough)
+    clover          vote to excuse Clover (\"c\" works too)
     clover 2        the same, and buy 2 extra votes
+    clover enough   buy the fewest that excuse Clover, if the other mice take
+                    their likely sides and buy nothing
+    clover sure     buy the fewest that excuse Clover, if the other mice take
+                    their likely sides, whatever they buy
     (Enter)         vote for the ending that's best for you, and buy nothing
     try clover      see how the night is expected to go if Clover is excused
+    try c enough    the same, and see how many votes that takes (\"sure\" too)
   At any time:
     mice            show tonight's grief table, and the scores
     help            show this

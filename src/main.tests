@@ -200,6 +200,15 @@ test "help explains placing and leads in a draft game, and a whole agenda in any
   })
 }
 
+test "help describes enough and sure, with or without a draft" with scenarios {
+  with_tool(() => {
+    output = play("help\n", each(short_game, "{short_game} --draft"))
+    for command in ["clover enough", "clover sure", "try c enough"] {
+      expect output.contains("\n  {command} ")
+    }
+  })
+}
+
 fn input_of(typed: [referee.Line]) -> Text { typed.map(line => "{line.text()}\n").join("") }
 
 fn refereed(setup: Setup, typed: [referee.Line]) -> referee.Outcome {
