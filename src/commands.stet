@@ -77,6 +77,17 @@ pub fn vote(typed: [Text], motion: Motion, cheese: Cheese) -> Request {
     }
   }
 
+  // So is its name with either word, and nothing but that whole word, at the end, asks for a count.
+  claim every side: Side, aim: Aim {
+    if typed.size == 2 and typed[0] == motion.candidate(side).name and typed[1] == aim.name {
+      succeeds
+        and motion.candidate(result.excuses) == motion.candidate(side)
+        and result.amount == :counted(aim)
+    }
+  }
+
+  claim if succeeds and result.amount is :counted(aim) { typed.last() == aim.name }
+
   match typed[Int(typed.first() == "excuse")..] {
     [name] => Request { excuses: side_named(name, motion) }
     [name, word] => Request { excuses: side_named(name, motion), amount: amount(word, cheese) }

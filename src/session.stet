@@ -72,6 +72,13 @@ fn Session.play_night(edit self) {
       }
   }
 
+  // The humans answered by the forecast for that very ballot.
+  claim before Game.hold_ballot(_, dealt, held, _) {
+    last Session.ask_votes(_, outlook, _) returned _
+      and outlook.friendships == dealt
+      and held.motion() == outlook.motion
+  }
+
   // Everyone grieves for the mouse that the meeting chose, and that's the one that's announced.
   claim before Game.end_night(_, _, sent) {
     last Meeting.chosen returned some(chosen) and chosen == sent
@@ -241,6 +248,11 @@ fn Session.ask_votes(edit self, outlook: Forecast, meeting: Meeting) -> Answers 
     }
   }
 
+  // Each is asked with the same forecast and cheese, whatever those before it have typed.
+  claim before Session.ask_vote(session, given, _, _) {
+    given == outlook and session.state.larders == (old @state).larders
+  }
+
   var answers: Answers = [none; mice.mouse_count]
   for seat, mouse in Mouse.all {
     if @state.lineup.is_human(mouse) { answers[seat] = @ask_vote(outlook, meeting, mouse) }
@@ -259,6 +271,13 @@ fn Session.ask_vote(edit self, outlook: Forecast, meeting: Meeting, voter: Mouse
   }
 
   claim if succeeds { result.extra <= @state.cheese(voter) }
+
+  // A trial tells the number that the same words would buy.
+  claim before advice.price(told) {
+    last commands.vote returned request
+      and request.amount is :counted(aim)
+      and told == purchase.votes_needed(outlook, (old @state).larders, voter, request.excuses, aim)
+  }
 
   // The vote is the one in the last reply, which wasn't a trial. An empty one is the shrewd vote.
   claim if succeeds {
