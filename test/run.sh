@@ -58,3 +58,19 @@ awk '
 
 # Without --draft, this game prints just what it did before there were drafts.
 test "$("$PROGRAM" --humans 0 --rivals 5 --rounds 2000 --seed 1 | cksum)" = "3055059373 22006547"
+
+# Computers always take their predicted sides, so in 10,000 nights Acorn never loses a ballot that it
+# has paid to be sure of. Each question refuses the lines that don't suit it.
+lines=$(printf '%s\n' 'a sure' 'b sure' 'c sure' 'd sure' 'e sure' a b c d e abcde)
+for draft in "" --draft; do
+  yes "$lines" | head -n 1000000 | "$PROGRAM" --rivals 4 --rounds 2000 --seed 1 $draft > out
+  test "$(grep -c 'must bell the cat,' out)" = 10000
+  awk '
+    /^  To excuse .*\(Acorn \+/ { backed = substr($3, 1, length($3) - 1); purchases++ }
+    / is on the hook\.$/ {
+      if (backed != "" && index($0, backed " is excused,") == 0) { print "lost: " $0; wrong = 1 }
+      backed = ""
+    }
+    END { exit wrong || purchases < 1000 }
+  ' out
+done
