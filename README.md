@@ -41,10 +41,19 @@ They don't foresee cheese, though. Lead them to a close ballot, and then buy it.
 | `c a e b d`, `caebd` or whole names | set the agenda |
 | `clover` or `c` | vote to excuse Clover |
 | `clover 2` | do that, and buy 2 extra votes |
+| `clover enough` | do that, and buy the fewest that excuse Clover if nobody else buys |
+| `clover sure` | do that, and buy the fewest that excuse Clover whatever the others buy |
 | an empty line | vote for the ending that's best for you, and buy nothing |
 | `try caebd`, or in a ballot just `try` | see how the night is expected to go, at no cost |
 | `try clover` | the same, supposing that Clover is excused, whether or not you can bring that about |
+| `try clover enough` or `try clover sure` | the same, and see how many extra votes that takes |
 | `mice`, `help`, `quit` | see the table again, see the rules, or leave |
+
+`enough` and `sure` work in any ballot, and are typed in full. Both suppose that every other mouse
+takes its predicted side, as in "likely with 2 others", so a human who changes sides can still beat
+you. `sure` also supposes that each player on the other side spends all the cheese that it had when
+the ballot began. The number may be 0. If it's more than you can afford, the vote is refused and
+you're asked again, but `try` still tells you the number.
 
 ## Drafting the agenda
 
@@ -108,6 +117,15 @@ vote by their own grief, but only buy votes for a branch that gives them a great
   question's words are right.
 - In a draft, a mouse that's placed already is never accepted.
 - Each human is asked for its vote, and has its own answer counted.
+
+**`enough` and `sure`**
+- The number for `enough` excuses your mouse if the others take their predicted sides and buy nothing.
+  The number for `sure` excuses it if they take those sides, whatever they buy with their cheese.
+- With any smaller number, your mouse would lose such a ballot.
+- A vote by either word buys exactly that number, and it's worked out from that ballot's prediction and
+  the cheese that everyone had when it began. So it never depends on what another human has typed in it.
+- It's only tested that such a vote is refused just when you can't afford it, and that `try` prints the
+  number.
 
 **The score**
 - The chair passes from the last player down to Acorn, and the game is over when each has had it once
