@@ -121,7 +121,7 @@ vote by their own grief, but only buy votes for a branch that gives them a great
 **`enough` and `sure`**
 - The number for `enough` excuses your mouse if the others take their predicted sides and buy nothing.
   The number for `sure` excuses it if they take those sides, whatever they buy with their cheese.
-- With any smaller number, your mouse would lose such a ballot.
+- With any smaller number, your mouse would lose at least one such ballot.
 - A vote by either word buys exactly that number, and it's worked out from that ballot's prediction and
   the cheese that everyone had when it began. So it never depends on what another human has typed in it.
 - It's only tested that such a vote is refused just when you can't afford it, and that `try` prints the
