@@ -74,6 +74,16 @@ vote by their own grief, but only buy votes for a branch that gives them a great
 
 ## What's proved
 
+Each rule here is proved of one step of the game, such as a ballot or a turn in a draft. Three things
+that they all rely on are only tested:
+- **Joining the steps:** that they come in the right order, that each ballot carries on from the result
+  of the one before, and that agendas, votes and scores go by the friendships in that night's table.
+- **Reading what you type:** that a line is taken to mean what you meant, and that a move is refused
+  only when it breaks a rule.
+- **Printing:** that the questions, tallies, explanations and answers to `try` show what was worked out.
+
+It isn't proved that the game never crashes.
+
 **Ballots**
 - Each side's tally is the mice that voted for it plus the extra votes that they bought, and the
   candidate with more votes is excused. A tie excuses the newcomer.
@@ -82,22 +92,23 @@ vote by their own grief, but only buy votes for a branch that gives them a great
   it's played out. One mouse is then chosen, it's the only one that was never excused, and it's the
   one that everyone grieves for.
 - A vote counts as surprising exactly when it goes against the voter's feelings, or for a predicted
-  ending that the voter likes less. An explanation is written for each such vote, and for no other.
-  What it says, and that it's printed, are only tested.
+  ending that the voter likes less. Each such vote gets an explanation, and no other does.
 
 **Computer mice**
 - A computer mouse votes for the branch whose predicted ending it prefers. It never votes for a
   branch that's predicted to send it, if the other would spare it.
 - A prediction is what you'd get by following both branches of every later ballot. It stays the same
   from one ballot to the next, if everyone votes for the ending it prefers and nobody buys a vote.
-- Of the agendas on its list, a computer chair picks one that's predicted to grieve it least. That
-  the list has all 120 is tested.
-- A computer's bid keeps to the limits in NOTES.md, and the limit on its spending is lifted on the
-  game's last night and no other. That its bids and agendas vary is only tested.
+- A computer chair picks an agenda that's predicted to grieve it least, of those that it considers.
+  That it considers all 120 is only tested.
+- A computer player buys no votes if it has nothing at stake, or can't spend enough to win. Otherwise it
+  bids between what wins if nobody else buys and what wins whatever they buy, supposing that everyone
+  takes the predicted side. That its bids and agendas vary is only tested.
+- On every night but the last, it spends at most one more cheese on a ballot than the grief at stake.
 
 **Drafts**
-- Only a game with drafts has one. Its chair places first, and the turn passes down the seats, and
-  from Acorn to the last player.
+- The agenda is drafted only in a draft game. The chair places first, and the turn passes down the
+  seats, and from Acorn to the last player.
 - Each mouse is placed exactly once. Four are chosen by the player whose turn it is, each stays in the
   place where it was put, and the one left over goes last.
 - A lead is as defined above, from the players' scores and that night's friendships.
@@ -105,27 +116,27 @@ vote by their own grief, but only buy votes for a branch that gives them a great
   equals it takes the ending that grieves it least, and then the mouse that it's fondest of.
 - A draft's prediction is what you'd get by following every choice at every later turn. It stays the
   same when the predicted mouse is placed, and after the last turn it's the agenda itself. From there,
-  the ballots' prediction holds as above. That `try` prints these predictions is only tested.
+  the ballots' prediction holds as above.
 - In a draft game, a computer buys no votes unless its branch gives it a greater lead than the other.
   If it does, the usual limits apply.
 
 **Your turn**
 - No cheese, score or turn changes while you're being asked, however many lines are refused or tried.
-- Your move is the one in your last reply, which is never a trial, and a vote is checked against your
-  own cheese. In a ballot, a blank line votes for the ending that grieves you least and buys nothing,
-  and no other line counts as blank. It's only tested that other lines are read rightly, and that the
-  question's words are right.
+- Your move comes from your last reply, and never from a `try`. A vote is checked against your
+  own cheese.
+- In a ballot, a reply that's read as empty votes for the ending that grieves you least, and buys
+  nothing.
 - In a draft, a mouse that's placed already is never accepted.
 - Each human is asked for its vote, and has its own answer counted.
 
 **`enough` and `sure`**
 - The number for `enough` excuses your mouse if the others take their predicted sides and buy nothing.
   The number for `sure` excuses it if they take those sides, whatever they buy with their cheese.
-- With any smaller number, your mouse would lose at least one such ballot.
+- Neither number is more than that takes. With fewer votes than `enough`, your mouse would lose that
+  ballot. With fewer than `sure`, it would lose if your opponents spent all their cheese and your
+  allies spent none.
 - A vote by either word buys exactly that number, and it's worked out from that ballot's prediction and
   the cheese that everyone had when it began. So it never depends on what another human has typed in it.
-- It's only tested that such a vote is refused just when you can't afford it, and that `try` prints the
-  number.
 
 **The score**
 - The chair passes from the last player down to Acorn, and the game is over when each has had it once
@@ -136,17 +147,13 @@ vote by their own grief, but only buy votes for a branch that gives them a great
 - The leaders are exactly the players with the least grief. If there's just one, the verdict says
   that it wins. The wording of a shared win is only tested.
 
-The proofs stop at these steps. Apart from a night's draft, agenda, ballots and chosen mouse, it's
-only tested that a game takes the steps in the right order, with that night's friendships. Nor is it
-proved that the game never panics.
-
 **Checked as the game runs:** an agenda names each mouse once, each mouse ranks all five with no ties
 and itself dearest, and a deal is thrown back if most would rather send one mouse than any other.
 
-**Only tested:** the rest of what's printed, the options and exit codes, that a seed gives the same
-friendships however you play, that a game without `--draft` prints what it did before there were
-drafts, that a human's vote has no effect on a computer's in the same ballot, and that every deal
-leaves the chair at least three mice to choose from.
+**Also only tested:** the options and exit codes, that a seed gives the same friendships however you
+play, that a game without `--draft` prints what it did before there were drafts, that a human's vote
+has no effect on a computer's in the same ballot, and that every deal lets the chair's agenda send any
+of at least three mice.
 
 Much of that testing is done by src/referee.tests, a plain model of the rules that shares no code
 with the game. It follows whole games, for every lineup, with and without drafts and with random lines
