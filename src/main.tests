@@ -209,6 +209,20 @@ test "help describes enough and sure, with or without a draft" with scenarios {
   })
 }
 
+test "help doesn't call an empty line best, since it can lose a game that the other vote wins"
+    with scenarios {
+  with_tool(() => {
+    options = "--draft --rounds 1 --seed 297"
+    until_last_ballot = "a\nb\n\n\n\n\na\nb\n\n\n\n"
+    expect play("{until_last_ballot}\n", options).ends_with("\nBramble wins!\n")
+    expect play("{until_last_ballot}e\n", options).ends_with("\nAcorn wins!\n")
+
+    output = play("{until_last_ballot}help\n", options)
+    expect not output.contains("best for you")
+    expect output.contains("the ending that grieves you least")
+  })
+}
+
 fn input_of(typed: [referee.Line]) -> Text { typed.map(line => "{line.text()}\n").join("") }
 
 fn refereed(setup: Setup, typed: [referee.Line]) -> referee.Outcome {
