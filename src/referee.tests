@@ -397,12 +397,35 @@ fn Referee.next_move(edit self, question: Str) -> (Move, Bool) {
       :move(move) => return (move, false)
       :trial(move) => return (move, true)
       :nonsense => @output.hear(unknown_mouse)
-      :help => @output.skip_past("quit leave the game")
+      :help => @hear_help()
       :mice => {
         expect @read_table() == @night
         @hear_standings()
       }
     }
+  }
+}
+
+// Wherever the game chooses a move, help has to give the rule that the referee holds that move to,
+// and say what the rule leaves out.
+fn Referee.hear_help(edit self) {
+  last_entry = "quit leave the game"
+  help = copy @output.rest().cut_text(last_entry).0
+  @output.skip_past(last_entry)
+
+  // As in `shrewd_votes`, which never sees the scores.
+  expect help.contains("(Enter) vote for the ending that grieves you least, and buy nothing")
+  expect help.contains("ignores the scores, so it may not be the vote that wins the game")
+
+  // As in `fewest_votes`.
+  fewest = "buy the fewest that excuse Clover, if the other mice take their likely sides"
+  expect help.contains("clover enough {fewest} and buy nothing")
+  expect help.contains("clover sure {fewest}, whatever they buy")
+
+  // As in `best_agenda`, `allowed_bids` and `computer_vote`.
+  if @setup.has_drafts {
+    expect help.contains("place for the greatest lead, and only buy votes to improve it")
+    expect help.contains("vote by their own grief, even when that costs them the game")
   }
 }
 
