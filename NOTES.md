@@ -61,8 +61,9 @@ With `--draft`:
 - A computer player supposes that every player places as it would. It places the mouse that gives it
   the greatest lead. Among equals it takes the ending that grieves it least, and then the mouse that
   it's fondest of, itself above all.
-- A computer mouse still votes by its own grief, and so does a human's empty line. A computer player
-  buys votes, within the limits above, only if its branch would give it a greater lead than the other.
+- A computer mouse still votes by its own grief, even when that costs it the game, and so does a
+  human's empty line. A computer player buys votes, within the limits above, only if its branch would
+  give it a greater lead than the other.
 - If any human is playing, the "In a last ballot" list comes once before each draft, even on a night
   when no human gets a turn.
 - A human places a mouse by one name. An empty line, several words, a mouse that's placed already and

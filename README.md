@@ -43,7 +43,7 @@ They don't foresee cheese, though. Lead them to a close ballot, and then buy it.
 | `clover 2` | do that, and buy 2 extra votes |
 | `clover enough` | do that, and buy the fewest that excuse Clover if nobody else buys |
 | `clover sure` | do that, and buy the fewest that excuse Clover whatever the others buy |
-| an empty line | vote for the ending that's best for you, and buy nothing |
+| an empty line | vote for the ending that grieves you least, and buy nothing. This ignores the scores, so it may not be the vote that wins the game |
 | `try caebd`, or in a ballot just `try` | see how the night is expected to go, at no cost |
 | `try clover` | the same, supposing that Clover is excused, whether or not you can bring that about |
 | `try clover enough` or `try clover sure` | the same, and see how many extra votes that takes |
@@ -62,9 +62,10 @@ the chair does: down the seats, and from Acorn to the last player. After four tu
 mouse goes last, so with five players one gets no turn. A seed deals the same friendships either way.
 
 Your *lead*, for an ending, is the least total grief among the other players minus your own, with
-that ending's grief counted in for everyone. It may be negative. In a draft game, rivals play to win.
-They reason back from the last turn, and place the mouse that gives them the greatest lead. They still
-vote by their own grief, but only buy votes for a branch that gives them a greater lead than the other.
+that ending's grief counted in for everyone. It may be negative. In a draft game, a rival places
+and buys for its lead, but votes by its own grief, even when that costs it the game. It reasons back
+from the last turn, and places the mouse that gives it the greatest lead. It only buys votes if the
+branch that it votes for gives it a greater lead than the other.
 
 | Type | To |
 |-|-|

@@ -126,6 +126,7 @@ const drafting = """
   Your lead, for an ending, is the least total grief among the other players
   minus your own, with that ending counted in. It may be negative. Computer
   players place for the greatest lead, and only buy votes to improve it.
+  But they vote by their own grief, even when that costs them the game.
   """
 
 const draft_commands = """
@@ -149,7 +150,9 @@ const other_commands = """
                     their likely sides and buy nothing
     clover sure     buy the fewest that excuse Clover, if the other mice take
                     their likely sides, whatever they buy
-    (Enter)         vote for the ending that's best for you, and buy nothing
+    (Enter)         vote for the ending that grieves you least, and buy nothing
+                    (this ignores the scores, so it may not be the vote that
+                    wins the game)
     try clover      see how the night is expected to go if Clover is excused
     try c enough    the same, and see how many votes that takes (\"sure\" too)
   At any time:

@@ -327,7 +327,7 @@ fn Game.gather_votes(edit self, outlook: Forecast, answers: Answers) -> Votes {
   })
 }
 
-// In a draft game a computer plays to win, so it only pays for a branch that improves its lead.
+// In a draft game a computer only pays for a branch that improves its lead.
 fn Game.may_buy(self, outlook: Forecast, mouse: Mouse) -> Bool {
   if not @has_drafts { return true }
 
