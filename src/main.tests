@@ -364,6 +364,20 @@ test "a computer in a draft game buys nothing if its lead is the same either way
   })
 }
 
+test "an empty line votes for the least grief, even when that loses the game" with scenarios {
+  with_tool(() => {
+    expect play("a\nb\n\n\n\n\na\nb\n\n\n\n\n", "--draft --rounds 1 --seed 297")
+      == transcripts.losing_empty_line
+  })
+}
+
+test "a rival votes by its own grief, even when that loses the game" with scenarios {
+  with_tool(() => {
+    expect play("a\nc\n\n\n\n\na\nb\n\n\n\n\n", "--draft --rounds 1 --seed 964")
+      == transcripts.losing_rival
+  })
+}
+
 test "three players draft in turn, from each chair" with scenarios {
   with_tool(() => {
     expect play("clover\n\n\n\n\nclover\nquit\n", "--draft --rivals 2 --rounds 1 --seed 171")

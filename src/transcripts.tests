@@ -1229,3 +1229,333 @@ pub const secret_answer = """
   Clover has 0 grief and 1 cheese.
 
   """
+
+pub const losing_empty_line = """
+  WHO BELLS THE CAT
+
+  All the mice agree that the cat needs a bell. Nobody agrees who should go.
+
+  The players are Acorn (human) and Bramble (computer). The one with the least
+  grief after 1 round wins. The seed is 297.
+
+  {draft_rules}
+
+  === Round 1 of 1: Bramble is in the chair ===
+  Grief if we send:  Acorn  Bramble  Clover  Dusty  Ember
+    Acorn feels          5        2       0      1      3
+    Bramble feels        3        5       0      2      1
+    Clover feels         3        1       5      2      0
+    Dusty feels          3        0       2      5      1
+    Ember feels          1        2       3      0      5
+  Acorn has 0 grief and 3 cheese.
+  Bramble has 0 grief and 3 cheese.
+
+  In a last ballot:
+    Acorn would always be excused
+    Bramble would go in place of Acorn, Clover or Ember
+    Clover would go in place of Acorn, Dusty or Ember
+    Dusty would go in place of Acorn or Bramble
+    Ember would go in place of Acorn or Dusty
+
+  Bramble places Ember first.
+  > Acorn, who comes second: Acorn, Bramble, Clover or Dusty?
+    So far: Ember. To see how each would go, type "try".
+  Acorn places Acorn second.
+  Bramble places Clover third.
+  > Acorn, who comes fourth: Bramble or Dusty?
+    So far: Ember, Acorn, Clover. To see how each would go, type "try".
+  Acorn places Bramble fourth.
+
+  The agenda is: Ember, Acorn, Clover, Bramble, Dusty.
+
+  Ballot 1 of 4: excuse Ember or Acorn? Still to come: Clover, Bramble, Dusty.
+    Excuse Ember, likely with 1 other:    Clover should go (grief 0 for you).
+    Excuse Acorn, likely with 3 others:   Clover should go (grief 0 for you).
+  > Acorn, whom do you excuse? Enter alone means Acorn.
+    You have 3 cheese: "a 1" buys 1 extra vote. A tie excuses Acorn.
+    To excuse Ember:   1 (Ember)
+    To excuse Acorn:   4 (Acorn, Bramble, Clover, Dusty)
+    Acorn is excused, and Ember is on the hook.
+
+  Ballot 2 of 4: excuse Ember or Clover? Still to come: Bramble, Dusty.
+    Excuse Ember, likely with 2 others:   Clover should go (grief 0 for you).
+    Excuse Clover, likely with 2 others:  Ember should go (grief 3 for you).
+  > Acorn, whom do you excuse? Enter alone means Ember.
+    You have 3 cheese: "e 1" buys 1 extra vote. A tie excuses Clover.
+    To excuse Ember:   3 (Acorn, Bramble, Ember)
+    To excuse Clover:  2 (Clover, Dusty)
+    Ember is excused, and Clover is on the hook.
+
+  Ballot 3 of 4: excuse Clover or Bramble? Still to come: Dusty.
+    Excuse Clover, likely with 2 others:  Dusty should go (grief 1 for you).
+    Excuse Bramble, likely with 2 others: Clover should go (grief 0 for you).
+  > Acorn, whom do you excuse? Enter alone means Bramble.
+    You have 3 cheese: "b 1" buys 1 extra vote. A tie excuses Bramble.
+    To excuse Clover:  2 (Clover, Ember)
+    To excuse Bramble: 3 (Acorn, Bramble, Dusty)
+    Bramble is excused, and Clover is on the hook.
+    ! Dusty is fonder of Clover, but votes to excuse Bramble for a better ending.
+      This way should send Clover (grief 2), and the other would send Dusty
+      (grief 5).
+
+  Ballot 4 of 4: excuse Clover or Dusty? The other one goes.
+    Excuse Clover, likely with 2 others:  Dusty should go (grief 1 for you).
+    Excuse Dusty, likely with 2 others:   Clover should go (grief 0 for you).
+  > Acorn, whom do you excuse? Enter alone means Dusty.
+    You have 3 cheese: "d 1" buys 1 extra vote. A tie excuses Dusty.
+    To excuse Clover:  2 (Clover, Ember)
+    To excuse Dusty:   3 (Acorn, Bramble, Dusty)
+    Dusty is excused, and Clover is on the hook.
+
+  Clover must bell the cat, just as the agenda promised.
+  Clover muffles the bell in a sock, and slips under the pantry door.
+  Grief: Acorn +0, Bramble +0.
+
+  Clover is home by dawn, a few whiskers short. By noon the cat has slipped the
+  bell, and by supper all the friendships have changed.
+
+  === Round 1 of 1: Acorn is in the chair (last night) ===
+  Grief if we send:  Acorn  Bramble  Clover  Dusty  Ember
+    Acorn feels          5        0       2      3      1
+    Bramble feels        1        5       3      2      0
+    Clover feels         2        0       5      1      3
+    Dusty feels          2        3       0      5      1
+    Ember feels          1        3       0      2      5
+  Acorn has 0 grief and 4 cheese.
+  Bramble has 0 grief and 4 cheese.
+
+  In a last ballot:
+    Acorn would go in place of Bramble or Dusty
+    Bramble would go in place of Dusty or Ember
+    Clover would go in place of Acorn, Bramble or Dusty
+    Dusty would always be excused
+    Ember would go in place of Acorn, Clover or Dusty
+
+  > Acorn, who comes first: Acorn, Bramble, Clover, Dusty or Ember?
+    So far: nobody. To see how each would go, type "try".
+  Acorn places Acorn first.
+  Bramble places Dusty second.
+  > Acorn, who comes third: Bramble, Clover or Ember?
+    So far: Acorn, Dusty. To see how each would go, type "try".
+  Acorn places Bramble third.
+  Bramble places Ember fourth.
+
+  The agenda is: Acorn, Dusty, Bramble, Ember, Clover.
+
+  Ballot 1 of 4: excuse Acorn or Dusty? Still to come: Bramble, Ember, Clover.
+    Excuse Acorn, likely with 1 other:    Ember should go (grief 1 for you).
+    Excuse Dusty, likely with 3 others:   Ember should go (grief 1 for you).
+  > Acorn, whom do you excuse? Enter alone means Acorn.
+    You have 4 cheese: "a 1" buys 1 extra vote. A tie excuses Dusty.
+    To excuse Acorn:   2 (Acorn, Clover)
+    To excuse Dusty:   3 (Bramble, Dusty, Ember)
+    Dusty is excused, and Acorn is on the hook.
+
+  Ballot 2 of 4: excuse Acorn or Bramble? Still to come: Ember, Clover.
+    Excuse Acorn, likely with 1 other:    Ember should go (grief 1 for you).
+    Excuse Bramble, likely with 3 others: Ember should go (grief 1 for you).
+  > Acorn, whom do you excuse? Enter alone means Acorn.
+    You have 4 cheese: "a 1" buys 1 extra vote. A tie excuses Bramble.
+    To excuse Acorn:   2 (Acorn, Clover)
+    To excuse Bramble: 3 (Bramble, Dusty, Ember)
+    Bramble is excused, and Acorn is on the hook.
+
+  Ballot 3 of 4: excuse Acorn or Ember? Still to come: Clover.
+    Excuse Acorn, likely with 2 others:   Ember should go (grief 1 for you).
+    Excuse Ember, likely with 2 others:   Clover should go (grief 2 for you).
+  > Acorn, whom do you excuse? Enter alone means Acorn.
+    You have 4 cheese: "a 1" buys 1 extra vote. A tie excuses Ember.
+    To excuse Acorn:   3 (Acorn, Bramble, Clover)
+    To excuse Ember:   2 (Dusty, Ember)
+    Acorn is excused, and Ember is on the hook.
+    ! Clover is fonder of Ember, but votes to excuse Acorn for a better ending.
+      This way should send Ember (grief 3), and the other would send Clover
+      (grief 5).
+    ! Dusty is fonder of Acorn, but votes to excuse Ember for a better ending.
+      This way should send Clover (grief 0), and the other would send Ember
+      (grief 1).
+
+  Ballot 4 of 4: excuse Ember or Clover? The other one goes.
+    Excuse Ember, likely with 2 others:   Clover should go (grief 2 for you).
+    Excuse Clover, likely with 2 others:  Ember should go (grief 1 for you).
+  > Acorn, whom do you excuse? Enter alone means Clover.
+    You have 4 cheese: "c 1" buys 1 extra vote. A tie excuses Clover.
+    To excuse Ember:   2 (Dusty, Ember)
+    To excuse Clover:  3 (Acorn, Bramble, Clover)
+    Clover is excused, and Ember is on the hook.
+
+  Ember must bell the cat, just as the agenda promised.
+  Ember says it was going that way anyhow, and marches toward the hearth.
+  Grief: Acorn +1, Bramble +0.
+
+  === At last, the bell stays on ===
+  Acorn has 1 grief and 4 cheese.
+  Bramble has 0 grief and 4 cheese.
+  Bramble wins!
+
+  """
+
+pub const losing_rival = """
+  WHO BELLS THE CAT
+
+  All the mice agree that the cat needs a bell. Nobody agrees who should go.
+
+  The players are Acorn (human) and Bramble (computer). The one with the least
+  grief after 1 round wins. The seed is 964.
+
+  {draft_rules}
+
+  === Round 1 of 1: Bramble is in the chair ===
+  Grief if we send:  Acorn  Bramble  Clover  Dusty  Ember
+    Acorn feels          5        1       0      2      3
+    Bramble feels        0        5       1      3      2
+    Clover feels         2        3       5      1      0
+    Dusty feels          2        1       3      5      0
+    Ember feels          3        2       1      0      5
+  Acorn has 0 grief and 3 cheese.
+  Bramble has 0 grief and 3 cheese.
+
+  In a last ballot:
+    Acorn would go in place of Clover
+    Bramble would go in place of Acorn
+    Clover would go in place of Bramble, Dusty or Ember
+    Dusty would go in place of Acorn or Bramble
+    Ember would go in place of Acorn, Bramble or Dusty
+
+  Bramble places Bramble first.
+  > Acorn, who comes second: Acorn, Clover, Dusty or Ember?
+    So far: Bramble. To see how each would go, type "try".
+  Acorn places Acorn second.
+  Bramble places Dusty third.
+  > Acorn, who comes fourth: Clover or Ember?
+    So far: Bramble, Acorn, Dusty. To see how each would go, type "try".
+  Acorn places Clover fourth.
+
+  The agenda is: Bramble, Acorn, Dusty, Clover, Ember.
+
+  Ballot 1 of 4: excuse Bramble or Acorn? Still to come: Dusty, Clover, Ember.
+    Excuse Bramble, likely with 2 others: Clover should go (grief 0 for you).
+    Excuse Acorn, likely with 2 others:   Clover should go (grief 0 for you).
+  > Acorn, whom do you excuse? Enter alone means Acorn.
+    You have 3 cheese: "a 1" buys 1 extra vote. A tie excuses Acorn.
+    To excuse Bramble: 2 (Bramble, Clover)
+    To excuse Acorn:   3 (Acorn, Dusty, Ember)
+    Acorn is excused, and Bramble is on the hook.
+
+  Ballot 2 of 4: excuse Bramble or Dusty? Still to come: Clover, Ember.
+    Excuse Bramble, likely with 3 others: Clover should go (grief 0 for you).
+    Excuse Dusty, likely with 1 other:    Clover should go (grief 0 for you).
+  > Acorn, whom do you excuse? Enter alone means Dusty.
+    You have 3 cheese: "d 1" buys 1 extra vote. A tie excuses Dusty.
+    To excuse Bramble: 3 (Bramble, Clover, Ember)
+    To excuse Dusty:   2 (Acorn, Dusty)
+    Bramble is excused, and Dusty is on the hook.
+
+  Ballot 3 of 4: excuse Dusty or Clover? Still to come: Ember.
+    Excuse Dusty, likely with 2 others:   Clover should go (grief 0 for you).
+    Excuse Clover, likely with 2 others:  Ember should go (grief 3 for you).
+  > Acorn, whom do you excuse? Enter alone means Dusty.
+    You have 3 cheese: "d 1" buys 1 extra vote. A tie excuses Clover.
+    To excuse Dusty:   3 (Acorn, Bramble, Ember)
+    To excuse Clover:  2 (Clover, Dusty)
+    Dusty is excused, and Clover is on the hook.
+    ! Dusty would love to be excused, but votes to excuse Clover for a better
+      ending. This way should send Ember (grief 0), and the other would send
+      Clover (grief 3).
+    ! Ember is fonder of Clover, but votes to excuse Dusty for a better ending.
+      This way should send Clover (grief 1), and the other would send Ember
+      (grief 5).
+
+  Ballot 4 of 4: excuse Clover or Ember? The other one goes.
+    Excuse Clover, likely with 2 others:  Ember should go (grief 3 for you).
+    Excuse Ember, likely with 2 others:   Clover should go (grief 0 for you).
+  > Acorn, whom do you excuse? Enter alone means Ember.
+    You have 3 cheese: "e 1" buys 1 extra vote. A tie excuses Ember.
+    To excuse Clover:  2 (Clover, Dusty)
+    To excuse Ember:   3 (Acorn, Bramble, Ember)
+    Ember is excused, and Clover is on the hook.
+
+  Clover must bell the cat, just as the agenda promised.
+  Clover muffles the bell in a sock, and slips under the pantry door.
+  Grief: Acorn +0, Bramble +1.
+
+  Clover is home by dawn, a few whiskers short. By noon the cat has slipped the
+  bell, and by supper all the friendships have changed.
+
+  === Round 1 of 1: Acorn is in the chair (last night) ===
+  Grief if we send:  Acorn  Bramble  Clover  Dusty  Ember
+    Acorn feels          5        1       0      3      2
+    Bramble feels        3        5       0      1      2
+    Clover feels         1        2       5      0      3
+    Dusty feels          3        0       1      5      2
+    Ember feels          0        2       3      1      5
+  Acorn has 0 grief and 4 cheese.
+  Bramble has 1 grief and 4 cheese.
+
+  In a last ballot:
+    Acorn would go in place of Bramble
+    Bramble would go in place of Clover or Ember
+    Clover would go in place of Acorn, Dusty or Ember
+    Dusty would go in place of Acorn, Bramble or Ember
+    Ember would go in place of Acorn
+
+  > Acorn, who comes first: Acorn, Bramble, Clover, Dusty or Ember?
+    So far: nobody. To see how each would go, type "try".
+  Acorn places Acorn first.
+  Bramble places Ember second.
+  > Acorn, who comes third: Bramble, Clover or Dusty?
+    So far: Acorn, Ember. To see how each would go, type "try".
+  Acorn places Bramble third.
+  Bramble places Clover fourth.
+
+  The agenda is: Acorn, Ember, Bramble, Clover, Dusty.
+
+  Ballot 1 of 4: excuse Acorn or Ember? Still to come: Bramble, Clover, Dusty.
+    Excuse Acorn, likely with 2 others:   Clover should go (grief 0 for you).
+    Excuse Ember, likely with 2 others:   Clover should go (grief 0 for you).
+  > Acorn, whom do you excuse? Enter alone means Acorn.
+    You have 4 cheese: "a 1" buys 1 extra vote. A tie excuses Ember.
+    To excuse Acorn:   3 (Acorn, Bramble, Dusty)
+    To excuse Ember:   2 (Clover, Ember)
+    Acorn is excused, and Ember is on the hook.
+
+  Ballot 2 of 4: excuse Ember or Bramble? Still to come: Clover, Dusty.
+    Excuse Ember, likely with 3 others:   Clover should go (grief 0 for you).
+    Excuse Bramble, likely with 1 other:  Clover should go (grief 0 for you).
+  > Acorn, whom do you excuse? Enter alone means Ember.
+    You have 4 cheese: "e 1" buys 1 extra vote. A tie excuses Bramble.
+    To excuse Ember:   4 (Acorn, Clover, Dusty, Ember)
+    To excuse Bramble: 1 (Bramble)
+    Ember is excused, and Bramble is on the hook.
+
+  Ballot 3 of 4: excuse Bramble or Clover? Still to come: Dusty.
+    Excuse Bramble, likely with 2 others: Clover should go (grief 0 for you).
+    Excuse Clover, likely with 2 others:  Dusty should go (grief 3 for you).
+  > Acorn, whom do you excuse? Enter alone means Bramble.
+    You have 4 cheese: "b 1" buys 1 extra vote. A tie excuses Clover.
+    To excuse Bramble: 3 (Acorn, Bramble, Dusty)
+    To excuse Clover:  2 (Clover, Ember)
+    Bramble is excused, and Clover is on the hook.
+    ! Dusty is fonder of Clover, but votes to excuse Bramble for a better ending.
+      This way should send Clover (grief 1), and the other would send Dusty
+      (grief 5).
+
+  Ballot 4 of 4: excuse Clover or Dusty? The other one goes.
+    Excuse Clover, likely with 2 others:  Dusty should go (grief 3 for you).
+    Excuse Dusty, likely with 2 others:   Clover should go (grief 0 for you).
+  > Acorn, whom do you excuse? Enter alone means Dusty.
+    You have 4 cheese: "d 1" buys 1 extra vote. A tie excuses Dusty.
+    To excuse Clover:  2 (Clover, Ember)
+    To excuse Dusty:   3 (Acorn, Bramble, Dusty)
+    Dusty is excused, and Clover is on the hook.
+
+  Clover must bell the cat, just as the agenda promised.
+  Clover muffles the bell in a sock, and slips under the pantry door.
+  Grief: Acorn +0, Bramble +0.
+
+  === At last, the bell stays on ===
+  Acorn has 0 grief and 4 cheese.
+  Bramble has 1 grief and 4 cheese.
+  Acorn wins!
+
+  """
