@@ -313,6 +313,20 @@ test "a game with no seed picks a new one, and prints it so that it can be playe
   })
 }
 
+test "a seed that the game picked isn't shown until the player quits" with scenarios {
+  with_tool(() => {
+    process = start_command("")
+    expect becomes_true(1s, () => process.stdout().contains("whom do you excuse?"))
+    expect not process.stdout().contains("seed")
+    expect process.stdout().contains(" after 3 rounds wins.\n\n")
+
+    process.type_text("quit\n")
+    expect process.wait_for_exit(1s) == 0
+    output = process.stdout()
+    expect output.ends_with(" and 3 cheese.\nThe seed is {printed_seed(output)}.\n")
+  })
+}
+
 fn tables(output: Str) -> List<Text> {
   output.lines().filter(line => line.contains(" feels ")).map(line => "{line}")
 }
