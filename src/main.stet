@@ -3,6 +3,7 @@ import cli
 import io
 import ./game { Game, Lineup, Rounds, Seats }
 import ./session
+import ./story
 
 // A voting game in which mice scheme over who must bell the cat.
 data Options {
@@ -19,6 +20,19 @@ Options is cli.Cli
 const fresh_seeds = 1_000_000
 
 fn main() -> u8 {
+  // A seed that the players didn't give isn't told until play has ended.
+  claim session.play.calls.size <= 1
+  claim before story.disclosure(told) {
+    (last cli.read<Options> returned given and given.seed == told) or session.play returned _
+  }
+
+  // The seed that's told is the one that the game was made from.
+  claim before story.disclosure(told) { last Game.new(seed: used) returned _ and used == told }
+  claim before session.play(played, _) { last Game.new returned made and identical(made, played) }
+
+  // A game that ends without an error tells its seed just once.
+  claim if session.play returned _ { story.disclosure.calls.size == 1 }
+
   options = cli.read<Options>("bell") catch e { return cli.report(e) }
   rivals = options.rivals else max(game.min_players - options.humans, 0)
   if not game.is_playable(options.humans, rivals) {

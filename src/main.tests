@@ -327,6 +327,32 @@ test "a seed that the game picked isn't shown until the player quits" with scena
   })
 }
 
+test "any game tells a seed that it picked only in its last line, and that seed repeats it" (
+  lineup: Lineup,
+  has_drafts: Bool,
+  typing_seed: u32,
+) with scenarios {
+  (lines, farewell) = each((0, ""), (20, ""), (20, "quit\n\n"), (2000, ""))
+  input = input_of(referee.random_lines(typing_seed, lines)) + farewell
+  draft = if has_drafts { " --draft" } else { "" }
+  options = "--humans {lineup.humans} --rivals {lineup.rivals} --rounds 1{draft}"
+  with_tool(() => {
+    output = play(input, options)
+    seed = printed_seed(output)
+    played = output.trim_suffix("\nThe seed is {seed}.\n")
+    expect not played.contains("seed")
+
+    // A very short seed could match a tally or a score by chance.
+    expect seed.size < 3 or not played.contains(seed)
+
+    // Given that seed, the game differs only in where it tells it.
+    (opening, some(rest)) = played.cut_text("wins.\n\n") else panic("the opening ends at \"wins.\"")
+    repeated = play(input, "{options} --seed {seed}")
+    expect repeated.trim_prefix(opening).trim_suffix("\n\n{rest}\n").replace("\n", " ")
+      == "wins. The seed is {seed}."
+  })
+}
+
 fn tables(output: Str) -> List<Text> {
   output.lines().filter(line => line.contains(" feels ")).map(line => "{line}")
 }

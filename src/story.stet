@@ -15,10 +15,14 @@ pub fn opening(state: Game, seed: u64) -> Text {
     "WHO BELLS THE CAT",
     paragraph("All the mice agree that the cat needs a bell. Nobody agrees who should go."),
     paragraph(
-      "The players are {series(players)}. The one with the least grief after {state.rounds.with_noun("round", "rounds")} wins. The seed is {seed}."
+      "The players are {series(players)}. The one with the least grief after {state.rounds.with_noun("round", "rounds")} wins. {disclosure(seed)}"
     ),
   ].join("\n\n")
 }
+
+// Anyone who reads this can find out the computers' bids, so main's claims say when it may be
+// shown.
+pub fn disclosure(seed: u64) -> Text { "The seed is {seed}." }
 
 pub fn night_heading(state: Game) -> Text {
   last = if state.is_last_night() { " (last night)" } else { "" }
