@@ -22,6 +22,9 @@
     `sure`, it's excused if they take those sides, whatever they buy.
 12. Neither word buys a vote more than that takes.
 13. The number for either word never depends on what another human has typed in the same ballot.
+14. A seed that the game picked is never shown while a move can still be made, and it repeats the game
+    that was played.
+15. The same seed, options and lines give the same agendas, votes, bids and scores as before.
 
 ## Other rules
 - All five mice vote and can be sent. Two to five are players, who chair, hold cheese and can win.
@@ -42,7 +45,7 @@
   changes sides can still beat it. Until the last night, it spends at most one more than the grief at
   stake. If that or its cheese isn't enough, it buys none.
 - A computer mouse never sees a human's vote before it casts its own. Humans who share a keyboard can
-  see each other's, unless they look away. The printed seed repeats the computers' bids too.
+  see each other's, unless they look away.
 - `enough` and `sure` count my own vote for the mouse that I name, whichever side I was predicted to
   take. `sure` counts all the cheese of each other player who's predicted to vote against that mouse,
   even a computer that wouldn't spend it. It's the cheese that each had when the ballot began.

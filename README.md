@@ -10,6 +10,13 @@ would hate to send. You scheme over the order of the votes, and spend cheese to 
     tmp/main --humans 0             # watch the computer play itself
     tmp/main --draft                # the players build each agenda together, in any lineup
 
+A seed repeats a game, if you give it with the same options and type the same lines. That includes the
+computers' secret bids, so anyone who knows the seed can find them out with a second copy.
+
+Without `--seed`, the game picks one, and only prints it as its last line: after the winner, or after
+the scores if you quit or the input ends. A game that's killed, or that ends in an error, doesn't print
+it. With `--seed`, it's in the opening, and isn't repeated at the end.
+
 ## How to play
 
 Each night, a table shows the grief that each mouse would feel if each of the five were sent: 0 to 3

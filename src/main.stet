@@ -4,6 +4,7 @@ import io
 import ./game { Game, Lineup, Rounds, Seats }
 import ./session
 import ./story
+import ./story
 
 // A voting game in which mice scheme over who must bell the cat.
 data Options {
@@ -41,6 +42,7 @@ fn main() -> u8 {
 
   seed = options.seed else u64(Random.below(fresh_seeds))
   state = Game(Lineup { humans: options.humans, rivals }, options.rounds, seed, options.draft)
-  session.play(state, seed) catch e { return io.report(1, "bell: {e}") }
+  session.play(state, options.seed) catch e { return io.report(1, "bell: {e}") }
+  if options.seed is none { Console.print(story.disclosure(seed)) }
   0
 }

@@ -308,8 +308,10 @@ test "a game with no seed picks a new one, and prints it so that it can be playe
     with scenarios {
   with_tool(() => {
     first = play("", "--humans 0")
-    expect play("", "--humans 0 --seed {printed_seed(first)}") == first
-    expect printed_seed(play("", "--humans 0")) != printed_seed(first)
+    seed = printed_seed(first)
+    sentence = "The seed is {seed}."
+    expect play("", "--humans 0 --seed {seed}").replace(" {sentence}", "") + "{sentence}\n" == first
+    expect printed_seed(play("", "--humans 0")) != seed
   })
 }
 

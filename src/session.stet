@@ -21,9 +21,9 @@ type Reply { words: List<Text>, is_trial: Bool }
 // A human quit, or the input ended.
 type Adjourned {}
 
-pub fn play(state: Game, seed: u64) {
+pub fn play(state: Game, given_seed: u64?) {
   var session = Session { state, input: io.stdin() }
-  Console.print(story.opening(state, seed))
+  Console.print(story.opening(state, given_seed))
   if state.lineup.humans > 0 {
     announce("{advice.rules(state.has_drafts)}\n\nType \"help\" to see what you can say.")
   }

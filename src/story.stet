@@ -6,16 +6,17 @@ import ./meeting { Agenda, Meeting, Motion }
 import ./mice { Friendships, Mouse }
 import ./prose { ordinals, paragraph, series, titles }
 
-pub fn opening(state: Game, seed: u64) -> Text {
+pub fn opening(state: Game, given_seed: u64?) -> Text {
   players = state.lineup.players().map(mouse => {
     if state.lineup.is_human(mouse) { "{mouse.title} (human)" } else { "{mouse.title} (computer)" }
   })
 
+  reminder = if given_seed is some(seed) { " {disclosure(seed)}" } else { "" }
   [
     "WHO BELLS THE CAT",
     paragraph("All the mice agree that the cat needs a bell. Nobody agrees who should go."),
     paragraph(
-      "The players are {series(players)}. The one with the least grief after {state.rounds.with_noun("round", "rounds")} wins. {disclosure(seed)}"
+      "The players are {series(players)}. The one with the least grief after {state.rounds.with_noun("round", "rounds")} wins.{reminder}"
     ),
   ].join("\n\n")
 }

@@ -21,6 +21,13 @@ printf '\n\n\n\ntry abcde\nedcba\n\n\n\n\n' | "$PROGRAM" --seed 3 --rounds 1 > o
 test "$(grep -c 'must bell the cat,' out)" = 2
 tail -n 1 out | grep -q win
 
+# A seed that the game picked comes last and nowhere else, and repeats all 10,000 nights.
+"$PROGRAM" --humans 0 --rivals 5 --rounds 2000 > out
+seed=$(sed -n '$s/^The seed is \([0-9]*\)\.$/\1/p' out)
+test "$(grep -c seed out)" = 1
+"$PROGRAM" --humans 0 --rivals 5 --rounds 2000 --seed "$seed" > again
+test "$(sed '1,/^===/d; $d' out | cksum)" = "$(sed '1,/^===/d' again | cksum)"
+
 # A very long line is refused like any other, and the game goes on.
 { head -c 10000000 /dev/zero | tr '\0' a; printf '\nc\n'; } | "$PROGRAM" --seed 3 > out
 test "$(grep -c 'is excused, and' out)" = 1
