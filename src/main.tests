@@ -455,6 +455,17 @@ test "a word that takes more cheese than the voter has is refused, as that numbe
   })
 }
 
+test "a word that's refused tells its number, and the voter is asked again" with scenarios {
+  with_tool(() => {
+    expect play("c sure\n", "--seed 3").contains("""
+      A tie excuses Bramble.
+      That takes 5 extra votes.
+      You don't have that much cheese.
+      > Acorn, whom do you excuse?
+      """)
+  })
+}
+
 test "enough buys nothing for a winning side, and a tie for the newcomer" with scenarios {
   with_tool(() => {
     expect play("abcde\na enough\n\nclover enough\n\nquit\n", "--humans 2 --rounds 1 --seed 8")
