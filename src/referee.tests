@@ -499,11 +499,11 @@ fn Referee.human_vote(edit self, order: [Int], voter: Int) -> Cast {
         bought = @fewest_votes(order, voter, mouse, word)
         if bought <= @cheese[voter] { return Cast { excuses: mouse, bought } }
 
+        @hear_price(bought)
         @output.hear("You don't have that much cheese.")
       }
       (:counted(mouse, word), true) => {
-        number = @fewest_votes(order, voter, mouse, word)
-        @output.hear("That takes {number} extra {if number == 1 { "vote" } else { "votes" }}.")
+        @hear_price(@fewest_votes(order, voter, mouse, word))
         @hear_branch(order, mouse)
       }
     }
@@ -521,6 +521,10 @@ fn Referee.fewest_votes(self, order: [Int], voter: Int, candidate: Int, word: Wo
   while winner(votes, order) != candidate { votes[voter].bought += 1 }
 
   votes[voter].bought
+}
+
+fn Referee.hear_price(edit self, number: Int) {
+  @output.hear("That takes {number} extra {if number == 1 { "vote" } else { "votes" }}.")
 }
 
 fn Referee.hear_branch(edit self, order: [Int], excused: Int) {

@@ -272,7 +272,10 @@ fn Session.ask_vote(edit self, outlook: Forecast, meeting: Meeting, voter: Mouse
 
   claim if succeeds { result.extra <= @state.cheese(voter) }
 
-  // A trial tells the number that the same words would buy.
+  // No number is kept back: each one that's counted is told before the voter is asked again.
+  claim before Session.ask(_, _, _) { advice.price.calls.size == purchase.votes_needed.calls.size }
+
+  // In a trial or a refusal, that's the number that the same words would buy.
   claim before advice.price(told) {
     last commands.vote returned request
       and request.amount is :counted(aim)
