@@ -1,9 +1,7 @@
 # Notes
 
 ## Open questions
-- What should `enough` or `sure` do when it takes more cheese than I have? The ticket doesn't say.
-  For now the vote is refused, as too large a number is, since buying fewer would break rule 11.
-  After `try` the number is still told, though `try clover 9` is refused if I have less than 9.
+None.
 
 ## Rules that must always hold
 1. Each tally equals the mice voting plus the extra votes bought, and the side with more votes wins.
@@ -25,6 +23,8 @@
 14. A seed that the game picked is never shown while a move can still be made, and it repeats the game
     that was played.
 15. The same seed, options and lines give the same agendas, votes, bids and scores as before.
+16. A refused `enough` or `sure` that I can't afford tells the same number that `try` would, and costs
+    me no vote, no cheese and no turn.
 
 ## Other rules
 - All five mice vote and can be sent. Two to five are players, who chair, hold cheese and can win.
@@ -50,6 +50,7 @@
   take. `sure` counts all the cheese of each other player who's predicted to vote against that mouse,
   even a computer that wouldn't spend it. It's the cheese that each had when the ballot began.
 - Those two words are typed in full, in either case, and only in place of a vote's number.
+- A typed number that's more than my cheese is refused, after `try` too, and no number is told.
 - Players who tie for the least grief share the win. Leftover cheese is worth nothing.
 - A seed gives the same friendships however you play, with or without `--draft`.
 - `?` is short for `help`. Commas count as spaces, but a line of nothing but commas is refused.

@@ -59,8 +59,8 @@ They don't foresee cheese, though. Lead them to a close ballot, and then buy it.
 `enough` and `sure` work in any ballot, and are typed in full. Both suppose that every other mouse
 takes its predicted side, as in "likely with 2 others", so a human who changes sides can still beat
 you. `sure` also supposes that each player on the other side spends all the cheese that it had when
-the ballot began. The number may be 0. If it's more than you can afford, the vote is refused and
-you're asked again, but `try` still tells you the number.
+the ballot began. The number may be 0. If it's more than you can afford, you're told the number, the
+vote is refused and you're asked again. `try` tells you the number whether or not you can afford it.
 
 ## Drafting the agenda
 

@@ -449,7 +449,8 @@ test "a word that takes more cheese than the voter has is refused, as that numbe
   with_tool(() => {
     // Bramble needs 3 for a tie, and 6 to be sure of one.
     refused = play("abcde\na\nb sure\nb enough\n", two_humans)
-    expect refused == play("abcde\na\nb 6\nb 3\n", two_humans)
+    expect refused.replace("That takes 6 extra votes.\n", "")
+      == play("abcde\na\nb 6\nb 3\n", two_humans)
     expect refused.count("You don't have that much cheese.") == 1
     expect refused.contains("To excuse Bramble: 4 (Bramble +3 bought)")
   })

@@ -324,6 +324,7 @@ fn Session.ask_vote(edit self, outlook: Forecast, meeting: Meeting, voter: Mouse
     if not reply.is_trial {
       if extra <= cheese { return Vote { excuses: request.excuses, extra } }
 
+      Console.print(advice.price(extra))
       Console.print(Mistake.too_little_cheese.message)
       continue
     }
