@@ -532,3 +532,37 @@ test "the number is the same whatever an earlier human typed in that ballot" wit
       == ["That takes 3 extra votes.", "That takes 6 extra votes.", "That takes 0 extra votes."]
   })
 }
+
+test "a refused word tells the number that try does, and a refused number tells none"
+    with scenarios {
+  with_tool(() => {
+    expect play(
+      "abcde\n\n\nclover sure\nclover 4\ntry clover 4\ntry clover sure\nmice\nclover 3\n\n",
+      "--humans 2 --rounds 1 --seed 8",
+    ) == transcripts.refused_word
+  })
+}
+
+test "a voter with no cheese is told that enough takes 1 extra vote" with scenarios {
+  with_tool(() => {
+    expect play("abcde\na 3\n\nc enough\nc\n\n", "--humans 2 --rounds 1 --seed 4")
+      == transcripts.one_short
+  })
+}
+
+test "a word that takes all the voter's cheese is accepted, and tells no number" with scenarios {
+  with_tool(() => {
+    expect play("abcde\na sure\nb 3\n", "--humans 2 --rounds 1 --seed 1")
+      == transcripts.all_the_cheese
+  })
+}
+
+test "a later human in a draft game is told the number for sure, and buys enough instead"
+    with scenarios {
+  with_tool(() => {
+    expect play(
+      "a\nb\nc\nd\na 3\nexcuse Br SURE\nb enough\n\nquit\n",
+      "--draft --humans 3 --rounds 1 --seed 7",
+    ) == transcripts.refused_in_a_draft
+  })
+}

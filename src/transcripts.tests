@@ -1559,3 +1559,321 @@ pub const losing_rival = """
   Acorn wins!
 
   """
+
+pub const refused_word = """
+  WHO BELLS THE CAT
+
+  All the mice agree that the cat needs a bell. Nobody agrees who should go.
+
+  The players are Acorn (human) and Bramble (human). The one with the least grief
+  after 1 round wins. The seed is 8.
+
+  {chair_rules}
+
+  === Round 1 of 1: Bramble is in the chair ===
+  Grief if we send:  Acorn  Bramble  Clover  Dusty  Ember
+    Acorn feels          5        3       2      0      1
+    Bramble feels        0        5       1      3      2
+    Clover feels         3        2       5      0      1
+    Dusty feels          1        0       2      5      3
+    Ember feels          3        1       0      2      5
+  Acorn has 0 grief and 3 cheese.
+  Bramble has 0 grief and 3 cheese.
+
+  In a last ballot:
+    Acorn would go in place of Clover or Ember
+    Bramble would go in place of Acorn
+    Clover would go in place of Bramble, Dusty or Ember
+    Dusty would go in place of Acorn, Bramble or Ember
+    Ember would go in place of Bramble
+  > Bramble, put the five mice in order, as in "c a e b d".
+    To see how an order would go, begin with "try".
+
+  Bramble sets the agenda: Acorn, Bramble, Clover, Dusty, Ember.
+
+  Ballot 1 of 4: excuse Acorn or Bramble? Still to come: Clover, Dusty, Ember.
+    Excuse Acorn, likely with 3 others:   Clover should go (grief 2 for you).
+    Excuse Bramble, likely with 1 other:  Clover should go (grief 2 for you).
+  > Acorn, whom do you excuse? Enter alone means Acorn.
+    You have 3 cheese: "a 1" buys 1 extra vote. A tie excuses Bramble.
+    Excuse Acorn, likely with 4 others:   Clover should go (grief 1 for you).
+    Excuse Bramble, likely alone:         Clover should go (grief 1 for you).
+  > Bramble, whom do you excuse? Enter alone means Bramble.
+    You have 3 cheese: "b 1" buys 1 extra vote. A tie excuses Bramble.
+    To excuse Acorn:   4 (Acorn, Clover, Dusty, Ember)
+    To excuse Bramble: 1 (Bramble)
+    Acorn is excused, and Bramble is on the hook.
+
+  Ballot 2 of 4: excuse Bramble or Clover? Still to come: Dusty, Ember.
+    Excuse Bramble, likely with 3 others: Clover should go (grief 2 for you).
+    Excuse Clover, likely with 1 other:   Dusty should go (grief 0 for you).
+  > Acorn, whom do you excuse? Enter alone means Clover.
+    You have 3 cheese: "c 1" buys 1 extra vote. A tie excuses Clover.
+  That takes 4 extra votes.
+  You don't have that much cheese.
+  > Acorn, whom do you excuse? Enter alone means Clover.
+    You have 3 cheese: "c 1" buys 1 extra vote. A tie excuses Clover.
+  You don't have that much cheese.
+  > Acorn, whom do you excuse? Enter alone means Clover.
+    You have 3 cheese: "c 1" buys 1 extra vote. A tie excuses Clover.
+  You don't have that much cheese.
+  > Acorn, whom do you excuse? Enter alone means Clover.
+    You have 3 cheese: "c 1" buys 1 extra vote. A tie excuses Clover.
+  That takes 4 extra votes.
+  Suppose that Clover is excused.
+  If everyone looks ahead, and nobody buys a vote:
+    Bramble or Dusty:  Bramble is excused, 3 to 2.
+    Dusty or Ember:    Ember is excused, 3 to 2.
+    Dusty goes. Grief: Acorn +0, Bramble +3.
+  > Acorn, whom do you excuse? Enter alone means Clover.
+    You have 3 cheese: "c 1" buys 1 extra vote. A tie excuses Clover.
+  Grief if we send:  Acorn  Bramble  Clover  Dusty  Ember
+    Acorn feels          5        3       2      0      1
+    Bramble feels        0        5       1      3      2
+    Clover feels         3        2       5      0      1
+    Dusty feels          1        0       2      5      3
+    Ember feels          3        1       0      2      5
+  Acorn has 0 grief and 3 cheese.
+  Bramble has 0 grief and 3 cheese.
+  > Acorn, whom do you excuse? Enter alone means Clover.
+    You have 3 cheese: "c 1" buys 1 extra vote. A tie excuses Clover.
+    Excuse Bramble, likely with 2 others: Clover should go (grief 1 for you).
+    Excuse Clover, likely with 2 others:  Dusty should go (grief 3 for you).
+  > Bramble, whom do you excuse? Enter alone means Bramble.
+    You have 3 cheese: "b 1" buys 1 extra vote. A tie excuses Clover.
+    To excuse Bramble: 3 (Bramble, Dusty, Ember)
+    To excuse Clover:  5 (Acorn +3 bought, Clover)
+    Clover is excused, and Bramble is on the hook.
+    ! Acorn is fonder of Bramble, but votes to excuse Clover for a better ending.
+      This way should send Dusty (grief 0), and the other would send Clover
+      (grief 2).
+    ! Dusty is fonder of Clover, but votes to excuse Bramble for a better ending.
+      This way should send Clover (grief 2), and the other would send Dusty
+      (grief 5).
+
+  Ballot 3 of 4: excuse Bramble or Dusty? Still to come: Ember.
+    Excuse Bramble, likely with 2 others: Dusty should go (grief 0 for you).
+    Excuse Dusty, likely with 2 others:   Ember should go (grief 1 for you).
+  > Acorn, whom do you excuse? Enter alone means Bramble. You have no cheese.
+
+  The mice adjourn, and the cat goes unbelled.
+  Acorn has 0 grief and 0 cheese.
+  Bramble has 0 grief and 3 cheese.
+
+  """
+
+pub const one_short = """
+  WHO BELLS THE CAT
+
+  All the mice agree that the cat needs a bell. Nobody agrees who should go.
+
+  The players are Acorn (human) and Bramble (human). The one with the least grief
+  after 1 round wins. The seed is 4.
+
+  {chair_rules}
+
+  === Round 1 of 1: Bramble is in the chair ===
+  Grief if we send:  Acorn  Bramble  Clover  Dusty  Ember
+    Acorn feels          5        1       3      2      0
+    Bramble feels        2        5       1      0      3
+    Clover feels         1        3       5      2      0
+    Dusty feels          2        3       0      5      1
+    Ember feels          0        3       1      2      5
+  Acorn has 0 grief and 3 cheese.
+  Bramble has 0 grief and 3 cheese.
+
+  In a last ballot:
+    Acorn would go in place of Bramble or Dusty
+    Bramble would always be excused
+    Clover would go in place of Acorn, Bramble or Ember
+    Dusty would go in place of Bramble or Clover
+    Ember would go in place of Acorn, Bramble or Dusty
+  > Bramble, put the five mice in order, as in "c a e b d".
+    To see how an order would go, begin with "try".
+
+  Bramble sets the agenda: Acorn, Bramble, Clover, Dusty, Ember.
+
+  Ballot 1 of 4: excuse Acorn or Bramble? Still to come: Clover, Dusty, Ember.
+    Excuse Acorn, likely alone:           Clover should go (grief 3 for you).
+    Excuse Bramble, likely with 4 others: Clover should go (grief 3 for you).
+  > Acorn, whom do you excuse? Enter alone means Acorn.
+    You have 3 cheese: "a 1" buys 1 extra vote. A tie excuses Bramble.
+    Excuse Acorn, likely with 1 other:    Clover should go (grief 1 for you).
+    Excuse Bramble, likely with 3 others: Clover should go (grief 1 for you).
+  > Bramble, whom do you excuse? Enter alone means Bramble.
+    You have 3 cheese: "b 1" buys 1 extra vote. A tie excuses Bramble.
+    To excuse Acorn:   4 (Acorn +3 bought)
+    To excuse Bramble: 4 (Bramble, Clover, Dusty, Ember)
+    A tie favors the newcomer. Bramble is excused, and Acorn is on the hook.
+
+  Ballot 2 of 4: excuse Acorn or Clover? Still to come: Dusty, Ember.
+    Excuse Acorn, likely with 3 others:   Clover should go (grief 3 for you).
+    Excuse Clover, likely with 1 other:   Ember should go (grief 0 for you).
+  > Acorn, whom do you excuse? Enter alone means Clover. You have no cheese.
+  That takes 1 extra vote.
+  You don't have that much cheese.
+  > Acorn, whom do you excuse? Enter alone means Clover. You have no cheese.
+    Excuse Acorn, likely with 2 others:   Clover should go (grief 1 for you).
+    Excuse Clover, likely with 2 others:  Ember should go (grief 3 for you).
+  > Bramble, whom do you excuse? Enter alone means Acorn.
+    You have 3 cheese: "a 1" buys 1 extra vote. A tie excuses Clover.
+    To excuse Acorn:   3 (Bramble, Dusty, Ember)
+    To excuse Clover:  2 (Acorn, Clover)
+    Acorn is excused, and Clover is on the hook.
+    ! Acorn would love to be excused, but votes to excuse Clover for a better
+      ending. This way should send Ember (grief 0), and the other would send
+      Clover (grief 3).
+    ! Ember is fonder of Clover, but votes to excuse Acorn for a better ending.
+      This way should send Clover (grief 1), and the other would send Ember
+      (grief 5).
+
+  Ballot 3 of 4: excuse Clover or Dusty? Still to come: Ember.
+    Excuse Clover, likely with 1 other:   Ember should go (grief 0 for you).
+    Excuse Dusty, likely with 3 others:   Clover should go (grief 3 for you).
+  > Acorn, whom do you excuse? Enter alone means Clover. You have no cheese.
+
+  The mice adjourn, and the cat goes unbelled.
+  Acorn has 0 grief and 0 cheese.
+  Bramble has 0 grief and 3 cheese.
+
+  """
+
+pub const all_the_cheese = """
+  WHO BELLS THE CAT
+
+  All the mice agree that the cat needs a bell. Nobody agrees who should go.
+
+  The players are Acorn (human) and Bramble (human). The one with the least grief
+  after 1 round wins. The seed is 1.
+
+  {chair_rules}
+
+  === Round 1 of 1: Bramble is in the chair ===
+  Grief if we send:  Acorn  Bramble  Clover  Dusty  Ember
+    Acorn feels          5        0       2      3      1
+    Bramble feels        1        5       3      2      0
+    Clover feels         3        2       5      1      0
+    Dusty feels          0        1       3      5      2
+    Ember feels          0        1       2      3      5
+  Acorn has 0 grief and 3 cheese.
+  Bramble has 0 grief and 3 cheese.
+
+  In a last ballot:
+    Acorn would go in place of Bramble, Clover or Dusty
+    Bramble would go in place of Clover, Dusty or Ember
+    Clover would go in place of Dusty
+    Dusty would always be excused
+    Ember would go in place of Acorn, Clover or Dusty
+  > Bramble, put the five mice in order, as in "c a e b d".
+    To see how an order would go, begin with "try".
+
+  Bramble sets the agenda: Acorn, Bramble, Clover, Dusty, Ember.
+
+  Ballot 1 of 4: excuse Acorn or Bramble? Still to come: Clover, Dusty, Ember.
+    Excuse Acorn, likely with 2 others:   Bramble should go (grief 0 for you).
+    Excuse Bramble, likely with 2 others: Ember should go (grief 1 for you).
+  > Acorn, whom do you excuse? Enter alone means Acorn.
+    You have 3 cheese: "a 1" buys 1 extra vote. A tie excuses Bramble.
+    Excuse Acorn, likely with 3 others:   Bramble should go (grief 5 for you).
+    Excuse Bramble, likely with 1 other:  Ember should go (grief 0 for you).
+  > Bramble, whom do you excuse? Enter alone means Bramble.
+    You have 3 cheese: "b 1" buys 1 extra vote. A tie excuses Bramble.
+    To excuse Acorn:   6 (Acorn +3 bought, Dusty, Ember)
+    To excuse Bramble: 5 (Bramble +3 bought, Clover)
+    Acorn is excused, and Bramble is on the hook.
+    ! Clover is fonder of Acorn, but votes to excuse Bramble for a better ending.
+      This way should send Ember (grief 0), and the other would send Bramble
+      (grief 2).
+    ! Dusty is fonder of Bramble, but votes to excuse Acorn for a better ending.
+      This way should send Bramble (grief 1), and the other would send Ember
+      (grief 2).
+    ! Ember is fonder of Bramble, but votes to excuse Acorn for a better ending.
+      This way should send Bramble (grief 1), and the other would send Ember
+      (grief 5).
+
+  Ballot 2 of 4: excuse Bramble or Clover? Still to come: Dusty, Ember.
+    Excuse Bramble, likely with 2 others: Ember should go (grief 1 for you).
+    Excuse Clover, likely with 2 others:  Bramble should go (grief 0 for you).
+  > Acorn, whom do you excuse? Enter alone means Clover. You have no cheese.
+
+  The mice adjourn, and the cat goes unbelled.
+  Acorn has 0 grief and 0 cheese.
+  Bramble has 0 grief and 0 cheese.
+
+  """
+
+pub const refused_in_a_draft = """
+  WHO BELLS THE CAT
+
+  All the mice agree that the cat needs a bell. Nobody agrees who should go.
+
+  The players are Acorn (human), Bramble (human) and Clover (human). The one with
+  the least grief after 1 round wins. The seed is 7.
+
+  {draft_rules}
+
+  === Round 1 of 1: Clover is in the chair ===
+  Grief if we send:  Acorn  Bramble  Clover  Dusty  Ember
+    Acorn feels          5        2       1      3      0
+    Bramble feels        0        5       1      2      3
+    Clover feels         3        0       5      1      2
+    Dusty feels          3        2       1      5      0
+    Ember feels          1        0       2      3      5
+  Acorn has 0 grief and 3 cheese.
+  Bramble has 0 grief and 3 cheese.
+  Clover has 0 grief and 3 cheese.
+
+  In a last ballot:
+    Acorn would go in place of Clover or Dusty
+    Bramble would go in place of Acorn or Dusty
+    Clover would go in place of Bramble or Dusty
+    Dusty would go in place of Ember
+    Ember would go in place of Acorn, Bramble or Clover
+
+  > Clover, who comes first: Acorn, Bramble, Clover, Dusty or Ember?
+    So far: nobody. To see how each would go, type "try".
+  Clover places Acorn first.
+  > Bramble, who comes second: Bramble, Clover, Dusty or Ember?
+    So far: Acorn. To see how each would go, type "try".
+  Bramble places Bramble second.
+  > Acorn, who comes third: Clover, Dusty or Ember?
+    So far: Acorn, Bramble. To see how each would go, type "try".
+  Acorn places Clover third.
+  > Clover, who comes fourth: Dusty or Ember?
+    So far: Acorn, Bramble, Clover. To see how each would go, type "try".
+  Clover places Dusty fourth.
+
+  The agenda is: Acorn, Bramble, Clover, Dusty, Ember.
+
+  Ballot 1 of 4: excuse Acorn or Bramble? Still to come: Clover, Dusty, Ember.
+    Excuse Acorn, likely with 3 others:   Dusty should go (grief 3 for you).
+    Excuse Bramble, likely with 1 other:  Dusty should go (grief 3 for you).
+  > Acorn, whom do you excuse? Enter alone means Acorn.
+    You have 3 cheese: "a 1" buys 1 extra vote. A tie excuses Bramble.
+    Excuse Acorn, likely with 4 others:   Dusty should go (grief 2 for you).
+    Excuse Bramble, likely alone:         Dusty should go (grief 2 for you).
+  > Bramble, whom do you excuse? Enter alone means Bramble.
+    You have 3 cheese: "b 1" buys 1 extra vote. A tie excuses Bramble.
+  That takes 9 extra votes.
+  You don't have that much cheese.
+  > Bramble, whom do you excuse? Enter alone means Bramble.
+    You have 3 cheese: "b 1" buys 1 extra vote. A tie excuses Bramble.
+    Excuse Acorn, likely with 3 others:   Dusty should go (grief 1 for you).
+    Excuse Bramble, likely with 1 other:  Dusty should go (grief 1 for you).
+  > Clover, whom do you excuse? Enter alone means Acorn.
+    You have 3 cheese: "a 1" buys 1 extra vote. A tie excuses Bramble.
+    To excuse Acorn:   7 (Acorn +3 bought, Clover, Dusty, Ember)
+    To excuse Bramble: 4 (Bramble +3 bought)
+    Acorn is excused, and Bramble is on the hook.
+
+  Ballot 2 of 4: excuse Bramble or Clover? Still to come: Dusty, Ember.
+    Excuse Bramble, likely with 2 others: Dusty should go (grief 3 for you).
+    Excuse Clover, likely with 2 others:  Dusty should go (grief 3 for you).
+  > Acorn, whom do you excuse? Enter alone means Bramble. You have no cheese.
+
+  The mice adjourn, and the cat goes unbelled.
+  Acorn has 0 grief and 0 cheese.
+  Bramble has 0 grief and 0 cheese.
+  Clover has 0 grief and 3 cheese.
+
+  """
