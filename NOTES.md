@@ -1,7 +1,9 @@
 # Notes
 
 ## Open questions
-None.
+- Should a seed that the game picks be too long to search for? It's below 1,000,000, and the first
+  night's table narrows it down to one or a few, so a script that tried them all could find it in
+  minutes. For now it stays short, like the ticket's 325115, so that it's easy to type again.
 
 ## Rules that must always hold
 1. Each tally equals the mice voting plus the extra votes bought, and the side with more votes wins.

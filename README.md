@@ -145,6 +145,14 @@ It isn't proved that the game never crashes.
   allies spent none.
 - A vote by either word buys exactly that number, and it's worked out from that ballot's prediction and
   the cheese that everyone had when it began. So it never depends on what another human has typed in it.
+- Each number that's counted for a `try`, or for a vote that's then refused, is told before you're
+  asked again. It's the number that the same words would buy. That an accepted vote tells none is only
+  tested.
+
+**The seed**
+- Unless you gave it with `--seed`, the sentence "The seed is …" doesn't come until play has ended.
+- That sentence comes once in any game that ends without an error, and has the seed that the game was
+  made from. That the seed shows nowhere else, and that it repeats the game, are only tested.
 
 **The score**
 - The chair passes from the last player down to Acorn, and the game is over when each has had it once
@@ -167,4 +175,5 @@ Much of that testing is done by src/referee.tests, a plain model of the rules th
 with the game. It follows whole games, for every lineup, with and without drafts and with random lines
 typed, and checks each question, refusal, trial, placement, agenda, bid, tally, explanation, score and
 winner that's printed. So if you reword one of those, reword it there too, and in the sample games in
-src/transcripts.tests. test/run.sh has a checksum of one long game, which would change too.
+src/transcripts.tests. The referee also expects the words in which `help` says how a move is chosen.
+test/run.sh has a checksum of one long game, which would change too.
