@@ -4,7 +4,6 @@ import io
 import ./game { Game, Lineup, Rounds, Seats }
 import ./session
 import ./story
-import ./story
 
 // A voting game in which mice scheme over who must bell the cat.
 data Options {

@@ -21,8 +21,7 @@ pub fn opening(state: Game, given_seed: u64?) -> Text {
   ].join("\n\n")
 }
 
-// Anyone who reads this can find out the computers' bids, so main's claims say when it may be
-// shown.
+// This gives away the computers' bids, so main's claims say when it may be shown.
 pub fn disclosure(seed: u64) -> Text { "The seed is {seed}." }
 
 pub fn night_heading(state: Game) -> Text {
