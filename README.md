@@ -88,7 +88,8 @@ that they all rely on are only tested:
   of the one before, and that agendas, votes and scores go by the friendships in that night's table.
 - **Reading what you type:** that a line is taken to mean what you meant, and that a move is refused
   only when it breaks a rule.
-- **Printing:** that the questions, tallies, explanations and answers to `try` show what was worked out.
+- **Printing:** that the questions, tallies, explanations, refusals, answers to `try` and the seed's
+  sentence show what was worked out.
 
 It isn't proved that the game never crashes.
 
