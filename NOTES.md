@@ -1,40 +1,30 @@
 # Notes
 
-## Open questions
-- Should a seed that the game picks be too long to search for? It's below 1,000,000, and the first
-  night's table narrows it down to one or a few, so a script that tried them all could find it in
-  minutes. For now it stays short, like the ticket's 325115, so that it's easy to type again.
-
 ## Rules that must always hold
 1. Each tally equals the mice voting plus the extra votes bought, and the side with more votes wins.
 2. Exactly one mouse is finally chosen, and it's the only one that was never excused.
 3. A computer mouse always votes for the branch whose predicted ending it prefers.
-4. A prediction comes true if everyone votes as predicted and nobody buys a vote.
+4. A prediction comes true if everyone places and votes as predicted and nobody buys a vote.
 5. An extra vote costs one cheese, and nobody spends cheese that it doesn't have.
 6. Every surprising vote is explained, and no other vote is called a surprise.
-7. A line that the game can't accept costs me nothing: no vote, no cheese and no turn.
+7. A line that the game can't accept costs me nothing: no vote, no cheese and no turn. If it's an
+   `enough` or `sure` that I can't afford, it tells the same number that `try` would.
 8. In a draft, each mouse is placed exactly once, by the player whose turn it is or as the one left
    over, and never moves.
-9. A computer player never places a mouse when another is predicted to give it a greater lead. That
-   prediction comes true if everyone places and votes as predicted and nobody buys a vote.
-10. Without `--draft`, no rule of the draft has any effect on a game, or on what a seed repeats.
-11. With `enough`, my mouse is excused if the others take their predicted sides and buy nothing. With
-    `sure`, it's excused if they take those sides, whatever they buy.
-12. Neither word buys a vote more than that takes.
-13. The number for either word never depends on what another human has typed in the same ballot.
-14. A seed that the game picked is never shown while a move can still be made, and it repeats the game
-    that was played.
-15. The same seed, options and lines give the same agendas, votes, bids and scores as before.
-16. A refused `enough` or `sure` that I can't afford tells the same number that `try` would, and costs
-    me no vote, no cheese and no turn.
+9. A computer player never places a mouse when another is predicted to give it a greater lead.
+10. With `enough`, my mouse is excused if the others take their predicted sides and buy nothing. With
+    `sure`, it's excused if they take those sides, whatever they buy. Neither buys more than that takes.
+11. The number for either word never depends on what another human has typed in the same ballot.
+12. The same seed, options and lines give the same agendas, votes, bids and scores. That goes for a
+    seed that the game picked too, so it's never shown while a move can still be made.
 
 ## Other rules
 - All five mice vote and can be sent. Two to five are players, who chair, hold cheese and can win.
 - Humans take the first seats, from Acorn on, and rivals the next. The other mice have no cheese.
 - In each round, the last player chairs first and Acorn chairs last. That order is fixed, though
   it makes the seats a little uneven.
-- Friendships are public and are dealt again each night. No deal has a mouse that would be sent
-  whatever the agenda.
+- Friendships are dealt again each night. No deal has a mouse that would be sent whatever the agenda.
+- A seed gives the same friendships however you play.
 - A prediction supposes that nobody buys a vote, and that humans reason as computer mice do.
 - A vote is surprising if it's to excuse the candidate that the voter likes less, or if it's a
   human's vote for the predicted ending that it likes less.
@@ -49,29 +39,20 @@
 - A computer mouse never sees a human's vote before it casts its own. Humans who share a keyboard can
   see each other's, unless they look away.
 - `enough` and `sure` count my own vote for the mouse that I name, whichever side I was predicted to
-  take. `sure` counts all the cheese of each other player who's predicted to vote against that mouse,
-  even a computer that wouldn't spend it. It's the cheese that each had when the ballot began.
-- Those two words are typed in full, in either case, and only in place of a vote's number.
+  take. `sure` counts an opponent's cheese even if it's a computer that wouldn't spend it.
+- Those two words are typed in either case, and only in place of a vote's number.
 - A typed number that's more than my cheese is refused, after `try` too, and no number is told.
 - Players who tie for the least grief share the win. Leftover cheese is worth nothing.
-- A seed gives the same friendships however you play, with or without `--draft`.
 - `?` is short for `help`. Commas count as spaces, but a line of nothing but commas is refused.
 - `quit` or the end of the input prints the scores, names no winner and exits with 0. A wrong option
   exits with 2, and input that can't be read with 1.
 
 With `--draft`:
-- The chair places the first mouse, and the turn passes down the seats, and from Acorn to the last
-  player. After four turns the remaining mouse goes last, so with five players one gets no turn.
-- A player's lead, for an ending, is the least total grief among the other players minus its own,
-  with that ending's grief counted in for everyone. It may be negative.
-- A computer player supposes that every player places as it would. It places the mouse that gives it
-  the greatest lead. Among equals it takes the ending that grieves it least, and then the mouse that
-  it's fondest of, itself above all.
-- A computer mouse still votes by its own grief, even when that costs it the game, and so does a
-  human's empty line. A computer player buys votes, within the limits above, only if its branch would
-  give it a greater lead than the other.
+- A computer player supposes that every player places as it would. Among the mice that give it the
+  greatest lead, it takes the ending that grieves it least, and then the mouse that it's fondest of,
+  itself above all.
 - If any human is playing, the "In a last ballot" list comes once before each draft, even on a night
   when no human gets a turn.
 - A human places a mouse by one name. An empty line, several words, a mouse that's placed already and
-  any other word are refused, after `try` too, and the same player is asked again. `try` alone lists
-  each unplaced mouse's predicted ending. A lead is printed with a sign only if it's negative.
+  any other word are refused, and the same player is asked again. `try` refuses the same words.
+- A lead is printed with a sign only if it's negative.

@@ -15,7 +15,8 @@ computers' secret bids, so anyone who knows the seed can find them out with a se
 
 Without `--seed`, the game picks one, and only prints it as its last line: after the winner, or after
 the scores if you quit or the input ends. A game that's killed, or that ends in an error, doesn't print
-it. With `--seed`, it's in the opening, and isn't repeated at the end.
+it. With `--seed`, it's in the opening, and isn't repeated at the end. A picked seed is below 1,000,000,
+so that it's easy to type again. That means that a script could search for it, from the first night's table.
 
 ## How to play
 
