@@ -3,7 +3,7 @@ import server/scenarios { becomes_true, run_command, start_command }
 import ./referee { Setup }
 import ./transcripts
 
-fn with_tool(scene: fn()) { scenarios.run(main, autostart: false, scene) }
+pub fn with_tool(scene: fn()) { scenarios.run(main, autostart: false, scene) }
 
 test "computer mice play a whole game" (seed: u32) with scenarios {
   with_tool(() => {
@@ -44,7 +44,7 @@ test "wrong options are refused" with scenarios {
 // With this seed, Bramble's agenda is Clover, Bramble, Dusty, Ember, Acorn, and Acorn chairs next.
 const short_game = "--seed 3 --rounds 1"
 
-fn play(input: Str, options: Str = short_game) -> Text {
+pub fn play(input: Str, options: Str = short_game) -> Text {
   run = run_command(options, input: input)
   expect run.exit_code == 0 and run.stderr == ""
   run.stdout
@@ -374,62 +374,6 @@ test "a question mark asks for help, which gives the cheese that's really handed
   with_tool(() => {
     expect play("?\n") == play("help\n")
     expect play("?\n").count("Players start with 3 cheese, and get 1 more each later night.") == 2
-  })
-}
-
-test "a human tries each mouse, and drafts with a computer" with scenarios {
-  with_tool(() => {
-    expect play("try\ntry e\nEMB\ntry\nbramble\nquit\n", "--draft --seed 3") == transcripts.trials
-  })
-}
-
-test "a line that places no mouse is refused, and the same player is asked again" with scenarios {
-  with_tool(() => {
-    expect play(
-      "\ncaebd\nc a\nclover\nc\ntry clover\ntry a b\ndusty 1\n,\nmice\nd\na\n",
-      "--draft --humans 2 --seed 8",
-    ) == transcripts.refusals
-  })
-}
-
-test "a computer in a draft game buys votes for a lead, and not just for less grief"
-    with scenarios {
-  with_tool(() => {
-    expect play("a\nclover\n\n\n\n\nbramble\nacorn\n\n\n\n\n", "--draft --rounds 1 --seed 577")
-      == transcripts.whole_game
-  })
-}
-
-test "a computer in a draft game buys nothing if its lead is the same either way" with scenarios {
-  with_tool(() => {
-    expect play("Ember\nClover\n\n\n\n\nquit\n", "--draft --seed 139") == transcripts.equal_leads
-  })
-}
-
-test "an empty line votes for the least grief, even when that loses the game" with scenarios {
-  with_tool(() => {
-    expect play("a\nb\n\n\n\n\na\nb\n\n\n\n\n", "--draft --rounds 1 --seed 297")
-      == transcripts.losing_empty_line
-  })
-}
-
-test "a rival votes by its own grief, even when that loses the game" with scenarios {
-  with_tool(() => {
-    expect play("a\nc\n\n\n\n\na\nb\n\n\n\n\n", "--draft --rounds 1 --seed 964")
-      == transcripts.losing_rival
-  })
-}
-
-test "three players draft in turn, from each chair" with scenarios {
-  with_tool(() => {
-    expect play("clover\n\n\n\n\nclover\nquit\n", "--draft --rivals 2 --rounds 1 --seed 171")
-      == transcripts.three_players
-  })
-}
-
-test "with five players, one gets no turn in the draft" with scenarios {
-  with_tool(() => {
-    expect play("", "--draft --rivals 4 --seed 21") == transcripts.five_players
   })
 }
 
