@@ -386,7 +386,7 @@ test "without --draft, the chair still sets the whole agenda" with scenarios {
 
 // With the agenda "abcde", every mouse but Bramble is predicted to excuse Acorn in the first
 // ballot.
-const two_humans = "--humans 2 --rounds 1 --seed 8"
+pub const two_humans = "--humans 2 --rounds 1 --seed 8"
 
 test "a word that takes more cheese than the voter has is refused, as that number is"
     with scenarios {
@@ -411,54 +411,6 @@ test "a word that's refused tells its number, and the voter is asked again" with
   })
 }
 
-test "enough buys nothing for a winning side, and a tie for the newcomer" with scenarios {
-  with_tool(() => {
-    expect play("abcde\na enough\n\nclover enough\n\nquit\n", "--humans 2 --rounds 1 --seed 8")
-      == transcripts.enough
-  })
-}
-
-test "two humans buy by enough and by sure in one ballot" with scenarios {
-  with_tool(() => {
-    expect play(
-      "abcde\n\n\n\n\nexcuse C ENOUGH\ndusty Sure\nquit\n",
-      "--humans 2 --rounds 1 --seed 8",
-    ) == transcripts.both_words
-  })
-}
-
-test "sure works in a draft game, but not while placing a mouse" with scenarios {
-  with_tool(() => {
-    expect play(
-      "dusty enough\ndusty\nbramble\n\n\n\nacorn sure\nquit\n",
-      "--draft --rounds 1 --seed 15",
-    ) == transcripts.sure_in_a_draft
-  })
-}
-
-test "sure counts a computer's cheese, though it won't spend any" with scenarios {
-  with_tool(() => {
-    expect play("dusty\nbramble\ndusty sure\nquit\n", "--draft --seed 1")
-      == transcripts.sure_against_a_computer
-  })
-}
-
-test "a voter tries both words, and is refused any other use of them" with scenarios {
-  with_tool(() => {
-    expect play(
-      "abcde\ntry a enough\ntry b enough\nenough\na en\na sure 1\nc enough\ntry a sure\na sure\nb 3\nquit\n",
-      "--humans 2 --rounds 1 --seed 8",
-    ) == transcripts.counted_trials
-  })
-}
-
-test "sure takes no account of what another human has just typed" with scenarios {
-  with_tool(() => {
-    expect play("deabc\nd 1\ntry e sure\ne sure\nd 2\nquit\n", "--humans 3 --rounds 1 --seed 6")
-      == transcripts.secret_answer
-  })
-}
-
 test "a trial tells the number even if the voter can't afford it" with scenarios {
   with_tool(() => {
     output = play("abcde\na\ntry b sure\n", two_humans)
@@ -474,39 +426,5 @@ test "the number is the same whatever an earlier human typed in that ballot" wit
     output = play("abcde\n{earlier}\ntry b enough\ntry b sure\ntry a sure\n", two_humans)
     expect output.lines().filter(line => line.starts_with("That takes"))
       == ["That takes 3 extra votes.", "That takes 6 extra votes.", "That takes 0 extra votes."]
-  })
-}
-
-test "a refused word tells the number that try does, and a refused number tells none"
-    with scenarios {
-  with_tool(() => {
-    expect play(
-      "abcde\n\n\nclover sure\nclover 4\ntry clover 4\ntry clover sure\nmice\nclover 3\n\n",
-      "--humans 2 --rounds 1 --seed 8",
-    ) == transcripts.refused_word
-  })
-}
-
-test "a voter with no cheese is told that enough takes 1 extra vote" with scenarios {
-  with_tool(() => {
-    expect play("abcde\na 3\n\nc enough\nc\n\n", "--humans 2 --rounds 1 --seed 4")
-      == transcripts.one_short
-  })
-}
-
-test "a word that takes all the voter's cheese is accepted, and tells no number" with scenarios {
-  with_tool(() => {
-    expect play("abcde\na sure\nb 3\n", "--humans 2 --rounds 1 --seed 1")
-      == transcripts.all_the_cheese
-  })
-}
-
-test "a later human in a draft game is told the number for sure, and buys enough instead"
-    with scenarios {
-  with_tool(() => {
-    expect play(
-      "a\nb\nc\nd\na 3\nexcuse Br SURE\nb enough\n\nquit\n",
-      "--draft --humans 3 --rounds 1 --seed 7",
-    ) == transcripts.refused_in_a_draft
   })
 }
