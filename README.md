@@ -177,5 +177,5 @@ Much of that testing is done by src/referee.tests, a plain model of the rules th
 with the game. It follows whole games, for every lineup, with and without drafts and with random lines
 typed, and checks each question, refusal, trial, placement, agenda, bid, tally, explanation, score and
 winner that's printed. So if you reword one of those, reword it there too, and in the sample games in
-src/transcripts.tests. The referee also expects the words in which `help` says how a move is chosen.
+src/end_to_end/. The referee also expects the words in which `help` says how a move is chosen.
 test/run.sh has a checksum of one long game, which would change too.

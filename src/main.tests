@@ -1,7 +1,6 @@
 // These tests run the real main on a simulated machine.
 import server/scenarios { becomes_true, run_command, start_command }
 import ./referee { Setup }
-import ./transcripts
 
 pub fn with_tool(scene: fn()) { scenarios.run(main, autostart: false, scene) }
 
@@ -374,13 +373,6 @@ test "a question mark asks for help, which gives the cheese that's really handed
   with_tool(() => {
     expect play("?\n") == play("help\n")
     expect play("?\n").count("Players start with 3 cheese, and get 1 more each later night.") == 2
-  })
-}
-
-test "without --draft, the chair still sets the whole agenda" with scenarios {
-  with_tool(() => {
-    expect play("clover\ntry cdabe\ncdabe\nc 1\nd\nquit\n", "--humans 2 --rounds 1 --seed 8")
-      == transcripts.no_draft
   })
 }
 
