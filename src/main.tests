@@ -40,6 +40,14 @@ test "wrong options are refused" with scenarios {
   })
 }
 
+test "a lineup that's refused is told how many can play" with scenarios {
+  with_tool(() => {
+    run = run_command("--humans 3 --rivals 3")
+    expect run.exit_code == 2 and run.stdout == ""
+    expect run.stderr == "bell: --humans and --rivals must add up to between 2 and 5 (see --help)\n"
+  })
+}
+
 // With this seed, Bramble's agenda is Clover, Bramble, Dusty, Ember, Acorn, and Acorn chairs next.
 const short_game = "--seed 3 --rounds 1"
 

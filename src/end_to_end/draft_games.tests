@@ -1046,3 +1046,259 @@ test "a rival votes by its own grief, even when that loses the game" with scenar
       """,
   )
 }
+
+test "a human asks for help in a draft" with scenarios {
+  replay(
+    "--draft --seed 3",
+    """
+      WHO BELLS THE CAT
+
+      All the mice agree that the cat needs a bell. Nobody agrees who should go.
+
+      The players are Acorn (human) and Bramble (computer). The one with the least
+      grief after 3 rounds wins. The seed is 3.
+
+      {draft_rules}
+
+      === Round 1 of 3: Bramble is in the chair ===
+      Grief if we send:  Acorn  Bramble  Clover  Dusty  Ember
+        Acorn feels          5        1       3      0      2
+        Bramble feels        1        5       3      2      0
+        Clover feels         1        2       5      3      0
+        Dusty feels          1        2       0      5      3
+        Ember feels          0        2       1      3      5
+      Acorn has 0 grief and 3 cheese.
+      Bramble has 0 grief and 3 cheese.
+
+      In a last ballot:
+        Acorn would go in place of Bramble, Clover or Dusty
+        Bramble would go in place of Dusty or Ember
+        Clover would go in place of Bramble
+        Dusty would go in place of Clover
+        Ember would go in place of Acorn, Clover or Dusty
+
+      Bramble places Clover first.
+      > Acorn, who comes second: Acorn, Bramble, Dusty or Ember?
+        So far: Clover. To see how each would go, type "try".
+      » ?
+      Each night, the players take turns placing the mice on the agenda. Everyone
+      votes on which of the first two to excuse. The other stays on the hook and
+      faces the next mouse, and whoever is on the hook after the last ballot must
+      bell the cat. You then take the grief that the night's table shows.
+
+      Players start with 3 cheese, and get 1 more each later night. One cheese buys
+      one extra vote, in secret, win or lose. A tie excuses the newcomer.
+
+      Computer mice reason back from the last ballot, and vote for the ending they
+      like best. But they don't foresee cheese, and that's your chance.
+
+      The chair places the first mouse, and the turn passes as the chair does. After
+      four turns, the mouse that's left goes last.
+
+      Your lead, for an ending, is the least total grief among the other players
+      minus your own, with that ending counted in. It may be negative. Computer
+      players place for the greatest lead, and only buy votes to improve it.
+      But they vote by their own grief, even when that costs them the game.
+
+      In the draft:
+        clover          place Clover next ("c" is enough)
+        try             see each mouse's likely ending, with your grief and lead
+        try clover      see how the night is expected to go if Clover is placed
+      In a ballot:
+        clover          vote to excuse Clover ("c" works too)
+        clover 2        the same, and buy 2 extra votes
+        clover enough   buy the fewest that excuse Clover, if the other mice take
+                        their likely sides and buy nothing
+        clover sure     buy the fewest that excuse Clover, if the other mice take
+                        their likely sides, whatever they buy
+        (Enter)         vote for the ending that grieves you least, and buy nothing
+                        (this ignores the scores, so it may not be the vote that
+                        wins the game)
+        try clover      see how the night is expected to go if Clover is excused
+        try c enough    the same, and see how many votes that takes ("sure" too)
+      At any time:
+        mice            show tonight's grief table, and the scores
+        help            show this
+        quit            leave the game
+      > Acorn, who comes second: Acorn, Bramble, Dusty or Ember?
+        So far: Clover. To see how each would go, type "try".
+
+      The mice adjourn, and the cat goes unbelled.
+      Acorn has 0 grief and 3 cheese.
+      Bramble has 0 grief and 3 cheese.
+      """,
+  )
+}
+
+test "three computers draft their own agendas" with scenarios {
+  replay(
+    "--draft --humans 0 --rivals 3 --rounds 1 --seed 5",
+    """
+      WHO BELLS THE CAT
+
+      All the mice agree that the cat needs a bell. Nobody agrees who should go.
+
+      The players are Acorn (computer), Bramble (computer) and Clover (computer). The
+      one with the least grief after 1 round wins. The seed is 5.
+
+      === Round 1 of 1: Clover is in the chair ===
+      Grief if we send:  Acorn  Bramble  Clover  Dusty  Ember
+        Acorn feels          5        0       2      3      1
+        Bramble feels        0        5       3      1      2
+        Clover feels         1        3       5      0      2
+        Dusty feels          2        1       3      5      0
+        Ember feels          2        3       0      1      5
+      Acorn has 0 grief and 3 cheese.
+      Bramble has 0 grief and 3 cheese.
+      Clover has 0 grief and 3 cheese.
+
+      Clover places Clover first.
+      Bramble places Bramble second.
+      Acorn places Acorn third.
+      Clover places Dusty fourth.
+
+      The agenda is: Clover, Bramble, Acorn, Dusty, Ember.
+
+      Ballot 1 of 4: excuse Clover or Bramble? Still to come: Acorn, Dusty, Ember.
+        To excuse Clover:  3 (Acorn, Clover, Dusty)
+        To excuse Bramble: 2 (Bramble, Ember)
+        Clover is excused, and Bramble is on the hook.
+
+      Ballot 2 of 4: excuse Bramble or Acorn? Still to come: Dusty, Ember.
+        To excuse Bramble: 3 (Bramble, Clover, Ember)
+        To excuse Acorn:   2 (Acorn, Dusty)
+        Bramble is excused, and Acorn is on the hook.
+
+      Ballot 3 of 4: excuse Acorn or Dusty? Still to come: Ember.
+        To excuse Acorn:   6 (Acorn +1 bought, Clover +2 bought, Ember)
+        To excuse Dusty:   4 (Bramble +2 bought, Dusty)
+        Acorn is excused, and Dusty is on the hook.
+
+      Ballot 4 of 4: excuse Dusty or Ember? The other one goes.
+        To excuse Dusty:   4 (Acorn +2 bought, Dusty)
+        To excuse Ember:   4 (Bramble, Clover +1 bought, Ember)
+        A tie favors the newcomer. Ember is excused, and Dusty is on the hook.
+
+      Dusty must bell the cat, just as the agenda promised.
+      Dusty sneezes twice, apologizes, and disappears behind the coal scuttle.
+      Grief: Acorn +3, Bramble +1, Clover +0.
+
+      Dusty is home by dawn, a few whiskers short. By noon the cat has slipped the
+      bell, and by supper all the friendships have changed.
+
+      === Round 1 of 1: Bramble is in the chair ===
+      Grief if we send:  Acorn  Bramble  Clover  Dusty  Ember
+        Acorn feels          5        3       0      2      1
+        Bramble feels        0        5       2      1      3
+        Clover feels         3        1       5      0      2
+        Dusty feels          0        1       2      5      3
+        Ember feels          2        3       0      1      5
+      Acorn has 3 grief and 1 cheese.
+      Bramble has 1 grief and 2 cheese.
+      Clover has 0 grief and 1 cheese.
+
+      Bramble places Clover first.
+      Acorn places Acorn second.
+      Clover places Ember third.
+      Bramble places Bramble fourth.
+
+      The agenda is: Clover, Acorn, Ember, Bramble, Dusty.
+
+      Ballot 1 of 4: excuse Clover or Acorn? Still to come: Ember, Bramble, Dusty.
+        To excuse Clover:  2 (Bramble, Clover)
+        To excuse Acorn:   4 (Acorn +1 bought, Dusty, Ember)
+        Acorn is excused, and Clover is on the hook.
+        ! Dusty is fonder of Clover, but votes to excuse Acorn for a better ending.
+          This way should send Clover (grief 2), and the other would send Dusty
+          (grief 5).
+
+      Ballot 2 of 4: excuse Clover or Ember? Still to come: Bramble, Dusty.
+        To excuse Clover:  2 (Bramble, Clover)
+        To excuse Ember:   3 (Acorn, Dusty, Ember)
+        Ember is excused, and Clover is on the hook.
+        ! Bramble is fonder of Ember, but votes to excuse Clover for a better ending.
+          This way should send Dusty (grief 1), and the other would send Clover
+          (grief 2).
+
+      Ballot 3 of 4: excuse Clover or Bramble? Still to come: Dusty.
+        To excuse Clover:  2 (Bramble, Clover)
+        To excuse Bramble: 3 (Acorn, Dusty, Ember)
+        Bramble is excused, and Clover is on the hook.
+        ! Bramble would love to be excused, but votes to excuse Clover for a better
+          ending. This way should send Dusty (grief 1), and the other would send
+          Clover (grief 2).
+        ! Dusty is fonder of Clover, but votes to excuse Bramble for a better ending.
+          This way should send Clover (grief 2), and the other would send Dusty
+          (grief 5).
+
+      Ballot 4 of 4: excuse Clover or Dusty? The other one goes.
+        To excuse Clover:  2 (Bramble, Clover)
+        To excuse Dusty:   3 (Acorn, Dusty, Ember)
+        Dusty is excused, and Clover is on the hook.
+
+      Clover must bell the cat, just as the agenda promised.
+      Clover muffles the bell in a sock, and slips under the pantry door.
+      Grief: Acorn +0, Bramble +2, Clover +5.
+
+      Clover is home by dawn, a few whiskers short. By noon the cat has slipped the
+      bell, and by supper all the friendships have changed.
+
+      === Round 1 of 1: Acorn is in the chair (last night) ===
+      Grief if we send:  Acorn  Bramble  Clover  Dusty  Ember
+        Acorn feels          5        0       2      1      3
+        Bramble feels        2        5       0      1      3
+        Clover feels         2        1       5      0      3
+        Dusty feels          2        0       3      5      1
+        Ember feels          3        2       0      1      5
+      Acorn has 3 grief and 1 cheese.
+      Bramble has 3 grief and 3 cheese.
+      Clover has 5 grief and 2 cheese.
+
+      Acorn places Bramble first.
+      Clover places Dusty second.
+      Bramble places Ember third.
+      Acorn places Acorn fourth.
+
+      The agenda is: Bramble, Dusty, Ember, Acorn, Clover.
+
+      Ballot 1 of 4: excuse Bramble or Dusty? Still to come: Ember, Acorn, Clover.
+        To excuse Bramble: 4 (Bramble +2 bought, Ember)
+        To excuse Dusty:   4 (Acorn, Clover +1 bought, Dusty)
+        A tie favors the newcomer. Dusty is excused, and Bramble is on the hook.
+        ! Clover is fonder of Bramble, but votes to excuse Dusty for a better ending.
+          This way should send Bramble (grief 1), and the other would send Clover
+          (grief 5).
+
+      Ballot 2 of 4: excuse Bramble or Ember? Still to come: Acorn, Clover.
+        To excuse Bramble: 2 (Bramble, Ember)
+        To excuse Ember:   3 (Acorn, Clover, Dusty)
+        Ember is excused, and Bramble is on the hook.
+        ! Ember would love to be excused, but votes to excuse Bramble for a better
+          ending. This way should send Clover (grief 0), and the other would send
+          Bramble (grief 2).
+
+      Ballot 3 of 4: excuse Bramble or Acorn? Still to come: Clover.
+        To excuse Bramble: 2 (Bramble, Ember)
+        To excuse Acorn:   3 (Acorn, Clover, Dusty)
+        Acorn is excused, and Bramble is on the hook.
+        ! Ember is fonder of Acorn, but votes to excuse Bramble for a better ending.
+          This way should send Clover (grief 0), and the other would send Bramble
+          (grief 2).
+
+      Ballot 4 of 4: excuse Bramble or Clover? The other one goes.
+        To excuse Bramble: 2 (Bramble, Ember)
+        To excuse Clover:  3 (Acorn, Clover, Dusty)
+        Clover is excused, and Bramble is on the hook.
+
+      Bramble must bell the cat, just as the agenda promised.
+      Bramble demands a recount, is refused, and stamps off with the ribbon.
+      Grief: Acorn +0, Bramble +5, Clover +1.
+
+      === At last, the bell stays on ===
+      Acorn has 3 grief and 1 cheese.
+      Bramble has 8 grief and 1 cheese.
+      Clover has 6 grief and 1 cheese.
+      Acorn wins!
+      """,
+  )
+}
