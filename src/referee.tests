@@ -19,7 +19,9 @@ pub type Move = enter | name(Int) | vote(Cast) | counted(Int, Word) | agenda(Lis
 pub type Word = enough | sure
 pub data Cast { excuses: Int, bought: Int = 0 }
 
-pub fn Line.text(self) -> Text {
+pub fn input_of(typed: [Line]) -> Text { typed.map(line => "{line.text()}\n").join("") }
+
+fn Line.text(self) -> Text {
   match self {
     :move(move) => move.text()
     :trial(move) => "try {move.text()}"
