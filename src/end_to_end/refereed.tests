@@ -1,4 +1,4 @@
-// Has the referee follow whole games, for every lineup, with random lines typed.
+// Has the referee follow whole games of every kind, with random lines typed.
 import server/scenarios
 import ../game { Lineup }
 import ../main { play, with_tool }
@@ -14,18 +14,17 @@ type Players = Int where 2 <= it <= 5
 
 test "the referee agrees with any game among computer mice" (players: Players, seed: u32)
     with scenarios {
-  with_tool(() => {
-    expect refereed(Setup { humans: 0, players, rounds: 2, seed }, []) == :finished
-  })
+  setup = Setup { humans: 0, players, rounds: 2, seed, has_drafts: each(false, true) }
+  with_tool(() => { expect refereed(setup, []) == :finished })
 }
 
 test "the referee agrees with a full-length game for each lineup that has humans" with scenarios {
   players = each(2..6)
   humans = each(1..players + 1)
   seed = u32(10 * players + humans)
+  setup = Setup { humans, players, rounds: 3, seed, has_drafts: each(false, true) }
   with_tool(() => {
-    expect refereed(Setup { humans, players, rounds: 3, seed }, referee.random_lines(seed, 1500))
-      == :finished
+    expect refereed(setup, referee.random_lines(seed, 2000)) == :finished
   })
 }
 
@@ -34,32 +33,7 @@ test "the referee agrees with a game whose input may end at any question" (
   seed: u32,
   lines: u8,
 ) with scenarios {
-  setup = Setup { humans: lineup.humans, players: lineup.humans + lineup.rivals, rounds: 1, seed }
-  with_tool(() => { _ = refereed(setup, referee.random_lines(seed, lines)) })
-}
-
-test "the referee agrees with any draft game among computer mice" (players: Players, seed: u32)
-    with scenarios {
-  setup = Setup { humans: 0, players, rounds: 2, seed, has_drafts: true }
-  with_tool(() => { expect refereed(setup, []) == :finished })
-}
-
-test "the referee agrees with a full-length draft game for each lineup that has humans"
-    with scenarios {
-  players = each(2..6)
-  humans = each(1..players + 1)
-  setup = Setup { humans, players, rounds: 3, seed: u32(10 * players + humans), has_drafts: true }
-  with_tool(() => {
-    expect refereed(setup, referee.random_lines(setup.seed, 2000)) == :finished
-  })
-}
-
-test "the referee agrees with a draft game whose input may end at any question" (
-  lineup: Lineup,
-  seed: u32,
-  lines: u8,
-) with scenarios {
   players = lineup.humans + lineup.rivals
-  setup = Setup { humans: lineup.humans, players, rounds: 1, seed, has_drafts: true }
+  setup = Setup { humans: lineup.humans, players, rounds: 1, seed, has_drafts: each(false, true) }
   with_tool(() => { _ = refereed(setup, referee.random_lines(seed, lines)) })
 }
