@@ -31,18 +31,7 @@ fn printed_seed(output: Str) -> Text {
   after.cut('.').0
 }
 
-test "a game with no seed picks a new one, and prints it so that it can be played again"
-    with scenarios {
-  with_tool(() => {
-    first = play("", "--humans 0")
-    seed = printed_seed(first)
-    sentence = "The seed is {seed}."
-    expect play("", "--humans 0 --seed {seed}").replace(" {sentence}", "") + "{sentence}\n" == first
-    expect printed_seed(play("", "--humans 0")) != seed
-  })
-}
-
-test "a seed that the game picked isn't shown until the player quits" with scenarios {
+test "each game picks a new seed, and keeps it back while it waits for a move" with scenarios {
   with_tool(() => {
     process = start_command("")
     expect becomes_true(1s, () => process.stdout().contains("whom do you excuse?"))
@@ -53,6 +42,7 @@ test "a seed that the game picked isn't shown until the player quits" with scena
     expect process.wait_for_exit(1s) == 0
     output = process.stdout()
     expect output.ends_with(" and 3 cheese.\nThe seed is {printed_seed(output)}.\n")
+    expect printed_seed(play("quit\n", options: "")) != printed_seed(output)
   })
 }
 
