@@ -93,6 +93,14 @@ pub fn rehearsal(friendships: Friendships, start: Meeting, players: [Mouse]) -> 
   "If everyone looks ahead, and nobody buys a vote:\n{lines.join("\n")}"
 }
 
+// The same, supposing that this side is excused in the next ballot.
+pub fn supposition(outlook: Forecast, start: Meeting, side: Side, players: [Mouse]) -> Text {
+  var imagined = copy start
+  imagined.excuse(side)
+  premise = "Suppose that {outlook.motion.candidate(side).title} is excused."
+  "{premise}\n{rehearsal(outlook.friendships, imagined, players)}"
+}
+
 pub fn rules(has_drafts: Bool) -> Text {
   arranging = if has_drafts {
     "the players take turns placing the mice on the agenda"

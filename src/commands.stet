@@ -14,6 +14,9 @@ pub table Mistake   | message: Str {
   too_little_cheese | "You don't have that much cheese."
 }
 
+// A move as it was typed. A trial only asks what the move would lead to.
+pub data Reply { words: List<Text>, is_trial: Bool }
+
 // A line's words, in lower case. Commas count as spaces, unless there's nothing else.
 pub fn words(line: [u8]) -> List<Text> {
   // A line with no words casts a vote, so only a blank line may have none.
@@ -62,12 +65,14 @@ pub fn placement(typed: [Text], placed: [Mouse]) -> Mouse {
 
 // A vote as it was typed, with a number of extra votes or a word that asks for them to be counted.
 pub data Request { excuses: Side, amount: Amount = :exactly(0) }
-pub type Amount = exactly(Cheese) | counted(Aim)
+
+pub type Amount =
+  | exactly(Cheese)
+  | counted(Aim)
+  | countless  // digits that don't fit in an Int, which is more than anyone has
 
 // Reads "NAME" or "NAME AMOUNT", which may begin with "excuse".
-pub fn vote(typed: [Text], motion: Motion, cheese: Cheese) -> Request {
-  claim if succeeds and result.amount is :exactly(extra) { extra <= cheese }
-
+pub fn vote(typed: [Text], motion: Motion) -> Request {
   // A candidate's name alone is always accepted, and buys nothing.
   claim every side: Side {
     if typed.size == 1 and typed[0] == motion.candidate(side).name {
@@ -90,7 +95,7 @@ pub fn vote(typed: [Text], motion: Motion, cheese: Cheese) -> Request {
 
   match typed[Int(typed.first() == "excuse")..] {
     [name] => Request { excuses: side_named(name, motion) }
-    [name, word] => Request { excuses: side_named(name, motion), amount: amount(word, cheese) }
+    [name, word] => Request { excuses: side_named(name, motion), amount: amount(word) }
     else => fail Mistake.bad_vote
   }
 }
@@ -100,13 +105,11 @@ fn side_named(word: Str, motion: Motion) -> Side {
   Side.all.first_where(side => motion.candidate(side) == mouse) else fail Mistake.not_a_candidate
 }
 
-fn amount(word: Str, cheese: Cheese) -> Amount {
+fn amount(word: Str) -> Amount {
   if Aim.from_name(word) is some(aim) { return :counted(aim) }
 
   digits = word.trim_prefix("+")
   if digits.is_empty() or not digits.bytes.all(byte => byte.is_digit()) { fail Mistake.bad_vote }
 
-  // Digits that don't fit in an Int are more than anyone has.
-  if digits.to_int() is some(extra) and extra <= cheese { return :exactly(extra) }
-  fail Mistake.too_little_cheese
+  if digits.to_int() is some(extra) { :exactly(extra) } else { :countless }
 }

@@ -1,6 +1,6 @@
 const question = Motion { holder: :clover, newcomer: :acorn, waiting: [:ember] }
 
-fn read_vote(line: [u8]) -> Request { vote(words(line), question, 3) }
+fn read_vote(line: [u8]) -> Request { vote(words(line), question) }
 
 expect words(each("", " ", " \t\r")).is_empty()
 
@@ -32,13 +32,13 @@ test "a vote names a candidate, and may buy extra votes" {
   expect read_vote("Acorn 0") == Request { excuses: :newcomer }
   expect read_vote("excuse clover +2") == Request { excuses: :holder, amount: :exactly(2) }
   expect read_vote("a 3") == Request { excuses: :newcomer, amount: :exactly(3) }
+  expect read_vote("a 9223372036854775808") == Request { excuses: :newcomer, amount: :countless }
 }
 
 test "a vote that can't be cast says why" {
   expect read_vote("ember") fails :not_a_candidate
   expect read_vote("cat") fails :unknown_mouse
   expect read_vote([0xff, 0]) fails :unknown_mouse
-  expect read_vote(each("a 4", "a 99999999999999999999999")) fails :too_little_cheese
   expect read_vote(each("a -1", "a +", "a 1.5", "a c", "a 1 1", "excuse", "")) fails :bad_vote
 }
 
@@ -59,9 +59,4 @@ test "enough and sure are typed in full, after a candidate's name" {
 
 test "any line is read or refused" (line: List<u8>) {
   _ = agenda(words(line)) catch _ { return }
-}
-
-test "any number that's read is affordable" (prefix: Bool, line: List<u8>) {
-  read = read_vote(if prefix { concat(["a ", line]) } else { line }) catch _ { return }
-  if read.amount is :exactly(extra) { expect extra <= 3 }
 }

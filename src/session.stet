@@ -2,7 +2,7 @@
 import io
 import ./advice
 import ./ballot { Vote }
-import ./commands { Mistake }
+import ./commands { Reply }
 import ./draft { Draft }
 import ./forecast { Forecast }
 import ./game { Answers, Game }
@@ -11,12 +11,10 @@ import ./mice { Friendships, Mouse }
 import ./minutes
 import ./prospect
 import ./purchase
+import ./ruling
 import ./story
 
 type Session { state: Game, input: io.Reader }
-
-// A move as it was typed. A trial only asks what the move would lead to.
-type Reply { words: List<Text>, is_trial: Bool }
 
 // A human quit, or the input ended.
 type Adjourned {}
@@ -289,52 +287,32 @@ fn Session.ask_vote(edit self, outlook: Forecast, meeting: Meeting, voter: Mouse
       and if reply.words.is_empty() {
         result.excuses == outlook.shrewd_side(voter) and result.extra == 0
       } else {
-        spec request = commands.vote(reply.words, outlook.motion, @state.cheese(voter))
-        result.excuses == request.excuses
-          and result.extra == match request.amount {
-            :exactly(extra) => extra
-            :counted(aim) =>
-              purchase.votes_needed(outlook, @state.larders, voter, request.excuses, aim)
-          }
+        spec request = commands.vote(reply.words, outlook.motion)
+        result.excuses == request.excuses and match request.amount {
+          :exactly(extra) => result.extra == extra
+          :counted(aim) => result.extra
+            == purchase.votes_needed(outlook, @state.larders, voter, request.excuses, aim)
+          :countless => false
+        }
       }
   }
 
   Console.print(advice.branches(outlook, voter))
-  cheese = @state.cheese(voter)
+  question = advice.vote_question(outlook, voter, @state.cheese(voter))
   loop {
-    reply = @ask(advice.vote_question(outlook, voter, cheese), outlook.friendships)
-    if reply.words.is_empty() {
-      if not reply.is_trial { return Vote { excuses: outlook.shrewd_side(voter) } }
-
-      @rehearse(outlook.friendships, meeting)
-      continue
-    }
-
-    request = commands.vote(reply.words, outlook.motion, cheese) catch mistake {
-      Console.print(mistake.message)
-      continue
-    }
+    reply = @ask(question, outlook.friendships)
 
     // Nobody pays until all have answered, so the larders give away no other human's answer.
-    extra = match request.amount {
-      :exactly(number) => number
-      :counted(aim) => purchase.votes_needed(outlook, @state.larders, voter, request.excuses, aim)
+    ruled = ruling.of_reply(reply, outlook, @state.larders, voter)
+    if ruled.price is some(extra) { Console.print(advice.price(extra)) }
+
+    match ruled.action {
+      :cast(vote) => return vote
+      :refuse(mistake) => Console.print(mistake.message)
+      :rehearse => @rehearse(outlook.friendships, meeting)
+      :suppose(side) =>
+        Console.print(advice.supposition(outlook, meeting, side, @state.lineup.players()))
     }
-
-    if not reply.is_trial {
-      if extra <= cheese { return Vote { excuses: request.excuses, extra } }
-
-      Console.print(advice.price(extra))
-      Console.print(Mistake.too_little_cheese.message)
-      continue
-    }
-
-    if request.amount is :counted(_) { Console.print(advice.price(extra)) }
-
-    var imagined = copy meeting
-    imagined.excuse(request.excuses)
-    Console.print("Suppose that {outlook.motion.candidate(request.excuses).title} is excused.")
-    @rehearse(outlook.friendships, imagined)
   }
 }
 
