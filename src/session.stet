@@ -90,19 +90,7 @@ fn Session.play_night(edit self) {
   announce(story.night_heading(@state))
   Console.print(story.council(@state, friendships))
 
-  chair = @state.chair()
-  agenda = if @state.has_drafts {
-    @draft_agenda(friendships)
-  } else if @state.lineup.is_human(chair) {
-    @ask_agenda(friendships, chair)
-  } else {
-    @state.computer_agenda(friendships)
-  }
-
-  announce(
-    if @state.has_drafts { story.drafted_agenda(agenda) } else { story.agenda(chair, agenda) }
-  )
-
+  agenda = @settle_agenda(friendships)
   var meeting = Meeting(agenda)
   while meeting.motion() is some(motion) {
     invariant Game.hold_ballot.calls.size + meeting.waiting.size == 4
@@ -117,6 +105,25 @@ fn Session.play_night(edit self) {
   @state.end_night(friendships, sent)
   announce(story.ending(@state, friendships, sent, predicted))
   if not @state.is_over() { announce(story.morning(sent)) }
+}
+
+// Gets tonight's agenda, from a draft or from the chair, and announces it.
+fn Session.settle_agenda(edit self, friendships: Friendships) -> Agenda {
+  if @state.has_drafts {
+    drafted = @draft_agenda(friendships)
+    announce(story.drafted_agenda(drafted))
+    return drafted
+  }
+
+  chair = @state.chair()
+  agenda = if @state.lineup.is_human(chair) {
+    @ask_agenda(friendships, chair)
+  } else {
+    @state.computer_agenda(friendships)
+  }
+
+  announce(story.agenda(chair, agenda))
+  agenda
 }
 
 fn Session.ask_agenda(edit self, friendships: Friendships, chair: Mouse) -> Agenda {
