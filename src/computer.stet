@@ -1,9 +1,10 @@
 // How a computer mouse arranges an agenda, votes and spends its cheese.
 import random
-import ./ballot { Cheese, Vote }
+import ./ballot { Cheese, Side, Vote }
 import ./forecast { Forecast, reasoned_ending }
 import ./meeting { Agenda }
 import ./mice { Friendships, Mouse, mouse_count }
+import ./stakes { Stakes }
 
 // Each mouse's cheese, in the order of `Mouse.all`.
 pub type Larders = [Cheese; mouse_count]
@@ -27,15 +28,19 @@ pub fn arrange(friendships: Friendships, chair: Mouse, edit rng: random.Rng) -> 
   ) else panic("there is always an agenda")
 }
 
+// What a computer's spending depends on, besides the ballot itself.
+pub data Situation { larders: Larders, stakes: Stakes, has_drafts: Bool, is_last_night: Bool }
+
 // With something at stake, a bid is from what wins if nobody else buys to what wins whatever they
-// buy. A mouse that can't or won't spend enough to win buys nothing.
+// buy. A mouse that can't or won't spend enough to win buys nothing. In a draft game, so does one
+// whose branch wouldn't give it the greater lead.
 pub spec fn is_sensible_bid(
   outlook: Forecast,
   mouse: Mouse,
-  larders: Larders,
-  is_last_night: Bool,
+  situation: Situation,
   bid: Int,
 ) -> Bool {
+  Situation { larders, stakes, has_drafts, is_last_night } = situation
   side = outlook.shrewd_side(mouse)
   stake = outlook.grief(mouse, side.other()) - outlook.grief(mouse, side)
   allies = Mouse.all.count(other => outlook.shrewd_side(other) == side)
@@ -44,37 +49,34 @@ pub spec fn is_sensible_bid(
     Mouse.all.filter(other => outlook.shrewd_side(other) != side).sum(other => larders[Int(other)])
   can_spend = bid <= larders[Int(mouse)] and (is_last_night or bid <= stake + 1)
   can_win = needed <= larders[Int(mouse)] and (is_last_night or needed <= stake + 1)
-  if stake > 0 and can_win {
+  gains_lead = stakes.exact_lead(mouse, outlook.ending(side))
+    > stakes.exact_lead(mouse, outlook.ending(side.other()))
+  if stake > 0 and can_win and (gains_lead or not has_drafts) {
     can_spend and needed <= bid <= max(needed + against, 0)
   } else {
     bid == 0
   }
 }
 
-pub fn vote(
-  outlook: Forecast,
-  mouse: Mouse,
-  larders: Larders,
-  is_last_night: Bool,
-  edit rng: random.Rng,
-) -> Vote {
+pub fn vote(outlook: Forecast, mouse: Mouse, situation: Situation, edit rng: random.Rng) -> Vote {
   claim result.excuses == outlook.shrewd_side(mouse)
-  claim result.extra <= larders[Int(mouse)]
-  claim is_sensible_bid(outlook, mouse, larders, is_last_night, result.extra)
+  claim result.extra <= situation.larders[Int(mouse)]
+  claim is_sensible_bid(outlook, mouse, situation, result.extra)
 
   side = outlook.shrewd_side(mouse)
   stake = outlook.grief(mouse, side.other()) - outlook.grief(mouse, side)
-  if stake == 0 { return Vote { excuses: side } }
+  if stake == 0 or not may_buy(outlook, mouse, side, situation) { return Vote { excuses: side } }
 
   // Cheese is worth about a grief a piece, until there are no more nights to save it for.
-  cheese = larders[Int(mouse)]
-  budget = if is_last_night { cheese } else { min(cheese, stake + 1) }
+  cheese = situation.larders[Int(mouse)]
+  budget = if situation.is_last_night { cheese } else { min(cheese, stake + 1) }
 
   // It bids somewhere from what wins if nobody else buys, to what wins whatever they buy. The
   // amount is random, or a human could always beat it by one.
   shortfall = outlook.expected_tally().shortfall(side)
-  opposing_cheese =
-    Mouse.all.filter(other => outlook.shrewd_side(other) != side).sum(other => larders[Int(other)])
+  opposing_cheese = Mouse.all
+    .filter(other => outlook.shrewd_side(other) != side)
+    .sum(other => situation.larders[Int(other)])
 
   spec allies = Mouse.all.count(other => outlook.shrewd_side(other) == side)
   prove shortfall == (mouse_count - allies) - allies + Int(side == :holder)
@@ -82,4 +84,12 @@ pub fn vote(
   lowest = max(shortfall, 0)
   highest = min(shortfall + opposing_cheese, budget)
   Vote { excuses: side, extra: if lowest <= highest { rng.between(lowest, highest) } else { 0 } }
+}
+
+// In a draft game, a computer only pays for a branch that improves its lead.
+fn may_buy(outlook: Forecast, mouse: Mouse, side: Side, situation: Situation) -> Bool {
+  if not situation.has_drafts { return true }
+
+  tonight = situation.stakes
+  tonight.lead(mouse, outlook.ending(side)) > tonight.lead(mouse, outlook.ending(side.other()))
 }

@@ -1,7 +1,7 @@
 // A whole game: who plays, whose turn it is to chair, and everyone's cheese and grief.
 import random
 import ./ballot { Cheese, Side, Tally, Vote, Votes }
-import ./computer { Larders }
+import ./computer { Larders, Situation }
 import ./forecast { Forecast, reasoned_ending }
 import ./meeting { Agenda, Meeting }
 import ./mice { Friendships, Mouse, mouse_count }
@@ -216,17 +216,17 @@ pub spec fn Game.can_accept(self, answers: Answers) -> Bool {
   }
 }
 
-// In a draft game, a computer buys nothing unless its branch would give it the greater lead.
+// A computer bids by this game's own cheese, scores and nights left. This builds its own
+// Situation, so that the claims also check the one in `gather_votes`.
 spec fn Game.is_allowed_bid(self, outlook: Forecast, mouse: Mouse, bid: Int) -> Bool {
-  side = outlook.shrewd_side(mouse)
-  tonight = @stakes(outlook.friendships)
-  if @has_drafts
-      and tonight.exact_lead(mouse, outlook.ending(side))
-        <= tonight.exact_lead(mouse, outlook.ending(side.other())) {
-    bid == 0
-  } else {
-    computer.is_sensible_bid(outlook, mouse, @larders, @nights_left() == 1, bid)
+  situation = Situation {
+    larders: @larders,
+    stakes: @stakes(outlook.friendships),
+    has_drafts: @has_drafts,
+    is_last_night: @nights_left() == 1,
   }
+
+  computer.is_sensible_bid(outlook, mouse, situation, bid)
 }
 
 // Holds the meeting's next ballot.
@@ -317,23 +317,18 @@ fn Game.gather_votes(edit self, outlook: Forecast, answers: Answers) -> Votes {
     }
   }
 
-  is_last_night = @is_last_night()
+  situation = Situation {
+    larders: @larders,
+    stakes: @stakes(outlook.friendships),
+    has_drafts: @has_drafts,
+    is_last_night: @is_last_night(),
+  }
+
   mice.per_mouse(mouse => if @lineup.is_human(mouse) {
     answers[Int(mouse)] else panic("a human wasn't asked to vote")
-  } else if @may_buy(outlook, mouse) {
-    computer.vote(outlook, mouse, @larders, is_last_night, edit @whims)
   } else {
-    Vote { excuses: outlook.shrewd_side(mouse) }
+    computer.vote(outlook, mouse, situation, edit @whims)
   })
-}
-
-// In a draft game a computer only pays for a branch that improves its lead.
-fn Game.may_buy(self, outlook: Forecast, mouse: Mouse) -> Bool {
-  if not @has_drafts { return true }
-
-  side = outlook.shrewd_side(mouse)
-  tonight = @stakes(outlook.friendships)
-  tonight.lead(mouse, outlook.ending(side)) > tonight.lead(mouse, outlook.ending(side.other()))
 }
 
 // Everyone grieves for the mouse that was sent, and the chair passes on.
