@@ -1,28 +1,18 @@
-import ./meeting { Meeting, Motion }
-import ./samples
-
-// Plays the meeting out, with no cheese.
-fn sent_by(friendships: Friendships, agenda: Agenda) -> Mouse {
-  var meeting = Meeting(agenda)
-  while meeting.motion() is some(motion) {
-    meeting.excuse(Forecast(friendships, motion).expected_tally().excused())
-  }
-
-  meeting.on_hook
-}
+import ./meeting { Motion }
+import ./samples { close_vote, play_out }
 
 test "no agenda would suit the chair better than the one it arranges" (seed: u32, chair: Mouse) {
   var rng = random.new(seed)
   friendships = samples.dealt(seed)
-  grief = friendships.grief(chair, sent_by(friendships, arrange(friendships, chair, edit rng)))
+  grief = friendships.grief(chair, play_out(friendships, arrange(friendships, chair, edit rng)))
   expect meeting.agendas.all(
-    other => grief <= friendships.grief(chair, sent_by(friendships, other))
+    other => grief <= friendships.grief(chair, play_out(friendships, other))
   )
 }
 
 test "a chair always has at least three mice that it could send" (seed: u32) {
   friendships = samples.dealt(seed)
-  expect Set.of(meeting.agendas.map(agenda => sent_by(friendships, agenda))).size >= 3
+  expect Set.of(meeting.agendas.map(agenda => play_out(friendships, agenda))).size >= 3
 }
 
 // Every amount that the mouse buys in a hundred tries.
@@ -35,9 +25,6 @@ fn bids(motion: Motion, mouse: Mouse, larders: Larders, is_last_night: Bool = fa
 
   seen.keys().sorted()
 }
-
-// Acorn and Bramble would excuse Acorn, and the other three would excuse Clover.
-const close_vote = Motion { holder: :acorn, newcomer: :clover, waiting: [] }
 
 test "a losing mouse buys just enough, if nobody can outbid it" {
   expect bids(close_vote, :acorn, [9, 0, 0, 0, 0]) == [2]
@@ -68,5 +55,5 @@ test "a chair varies its agenda, among all that suit it best" {
   circle = samples.circle()
   for _ in 0..200 { seen.add(arrange(circle, :acorn, edit rng)) }
 
-  expect seen == Set.of(meeting.agendas.filter(agenda => sent_by(circle, agenda) == :bramble))
+  expect seen == Set.of(meeting.agendas.filter(agenda => play_out(circle, agenda) == :bramble))
 }

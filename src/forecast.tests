@@ -1,6 +1,5 @@
 import random
-import ./meeting { Meeting }
-import ./samples
+import ./samples { play_out }
 
 test "on the last ballot, every mouse follows its feelings" (seed: u32, mouse: Mouse) {
   forecast = Forecast(samples.dealt(seed), Motion { holder: :dusty, newcomer: :acorn, waiting: [] })
@@ -31,11 +30,5 @@ test "a meeting of shrewd mice sends the mouse that was predicted" (seed: u32) {
   var rng = random.new(seed), order = copy Mouse.all[..]
   rng.shuffle(edit order)
   friendships = mice.shuffled(edit rng)
-
-  var meeting = Meeting(order)
-  while meeting.motion() is some(motion) {
-    meeting.excuse(Forecast(friendships, motion).expected_tally().excused())
-  }
-
-  expect meeting.chosen() == predict(friendships, order[0], order[1..])
+  expect play_out(friendships, order) == predict(friendships, order[0], order[1..])
 }

@@ -1,6 +1,4 @@
-import ./forecast { Forecast }
-import ./meeting { Meeting }
-import ./samples
+import ./samples { in_circle, play_out }
 import ./stakes { PlayerCount, Stakes }
 
 fn drafted(stakes: Stakes, chair: Mouse, placed: [Mouse]) -> Draft {
@@ -11,10 +9,6 @@ fn drafted(stakes: Stakes, chair: Mouse, placed: [Mouse]) -> Draft {
 
 fn choices(draft: Draft) -> List<(Mouse, Mouse)> {
   draft.unplaced().map(mouse => (mouse, of_placing(draft, mouse).sent))
-}
-
-fn in_circle(players: PlayerCount, totals: [Int; 5]) -> Stakes {
-  Stakes { friendships: samples.circle(), players, totals }
 }
 
 // Sending Clover costs Bramble 0 and Acorn 1. Sending Acorn costs Bramble 3 and Acorn 5.
@@ -37,7 +31,7 @@ test "among equal leads, a player takes the least grief" {
   expect best(draft).mouse == :bramble
 }
 
-fn dealt(seed: u32, players: PlayerCount, totals: [u8; 5]) -> Draft {
+fn fresh_draft(seed: u32, players: PlayerCount, totals: [u8; 5]) -> Draft {
   stakes = Stakes {
     friendships: samples.dealt(seed),
     players,
@@ -52,7 +46,7 @@ test "of the mice that lead to one ending, a player places the one it's fondest 
   players: PlayerCount,
   totals: [u8; 5],
 ) {
-  draft = dealt(seed, players, totals)
+  draft = fresh_draft(seed, players, totals)
   chosen = best(draft)
   for (mouse, sent) in choices(draft) {
     expect sent != chosen.sent
@@ -66,15 +60,11 @@ test "a prediction comes true if everyone places and votes as predicted" (
   totals: [u8; 5],
   first: Mouse,
 ) {
-  start = dealt(seed, players, totals)
+  start = fresh_draft(seed, players, totals)
   predicted = of_placing(start, first)
   var draft = start.placing(first)
   while not draft.is_over() { draft = draft.placing(best(draft).mouse) }
 
-  var meeting = Meeting(draft.agenda())
-  while meeting.motion() is some(motion) {
-    meeting.excuse(Forecast(draft.stakes.friendships, motion).expected_tally().excused())
-  }
-
-  expect draft.agenda() == predicted.agenda and meeting.chosen() == predicted.sent
+  expect draft.agenda() == predicted.agenda
+  expect play_out(draft.stakes.friendships, draft.agenda()) == predicted.sent
 }

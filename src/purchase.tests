@@ -1,8 +1,5 @@
 import ./meeting { Motion }
-import ./samples
-
-// Acorn and Bramble would excuse Acorn, and the other three would excuse Clover.
-const close_vote = Motion { holder: :acorn, newcomer: :clover, waiting: [] }
+import ./samples { close_vote }
 
 fn needed(voter: Mouse, side: Side, aim: Aim, larders: Larders = [3; 5]) -> Int {
   votes_needed(Forecast(samples.circle(), close_vote), larders, voter, side, aim)

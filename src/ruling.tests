@@ -1,9 +1,8 @@
-import ./meeting { Motion }
-import ./samples
+import ./samples { close_vote }
 
 // Acorn has 3 cheese. To be excused it needs 2 extra votes, or 5 to be sure.
 fn ruled(line: [u8], is_trial: Bool = false) -> Ruling {
-  outlook = Forecast(samples.circle(), Motion { holder: :acorn, newcomer: :clover, waiting: [] })
+  outlook = Forecast(samples.circle(), close_vote)
   of_reply(Reply { words: commands.words(line), is_trial }, outlook, [3, 0, 3, 0, 0], :acorn)
 }
 

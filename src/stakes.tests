@@ -1,8 +1,4 @@
-import ./samples
-
-fn in_circle(players: PlayerCount, totals: [Int; 5]) -> Stakes {
-  Stakes { friendships: samples.circle(), players, totals }
-}
+import ./samples { in_circle }
 
 test "a lead counts earlier nights and tonight's ending, and may be negative" {
   duel = in_circle(2, [4, 6, 0, 0, 0])
