@@ -19,7 +19,7 @@ test "a chair always has at least three mice that it could send" (seed: u32) {
 fn bids(motion: Motion, mouse: Mouse, larders: Larders, is_last_night: Bool = false) -> List<Int> {
   var rng = random.new(1), seen = Set<Int>()
   outlook = Forecast(samples.circle(), motion)
-  stakes = Stakes { friendships: samples.circle(), players: 5, totals: [0; 5] }
+  stakes = Stakes { friendships: samples.circle(), player_count: 5, totals: [0; 5] }
   situation = Situation { larders, stakes, has_drafts: false, is_last_night }
   for _ in 0..100 { seen.add(vote(outlook, mouse, situation, edit rng).extra) }
 

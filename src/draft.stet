@@ -11,13 +11,13 @@ pub type Draft {
   pub readonly chair: Mouse,
   pub readonly placed: List<Mouse>,
 }
-  claim Int(@chair) < @stakes.players and @placed.size <= 4
+  claim Int(@chair) < @stakes.player_count and @placed.size <= 4
 
   // No mouse is placed twice.
   claim every mouse: Mouse { @placed.count(each => each == mouse) <= 1 }
 
 pub fn Draft.new(stakes: Stakes, chair: Mouse) -> Draft {
-  proved require Int(chair) < stakes.players
+  proved require Int(chair) < stakes.player_count
   claim result.stakes == stakes and result.placed.is_empty() and result.placer() == chair
 
   Draft { stakes, chair, placed: [] }
@@ -27,9 +27,9 @@ pub fn Draft.is_over(self) -> Bool { @placed.size == turns }
 
 // The turn passes as the chair does: down the seats, and from Acorn to the last player.
 pub fn Draft.placer(self) -> Mouse {
-  claim Int(result) < @stakes.players
+  claim Int(result) < @stakes.player_count
 
-  Mouse.all[(Int(@chair) - @placed.size).floor_mod(@stakes.players)]
+  Mouse.all[(Int(@chair) - @placed.size).floor_mod(@stakes.player_count)]
 }
 
 // These are in alphabetical order.
@@ -46,7 +46,7 @@ pub fn Draft.placing(self, mouse: Mouse) -> Draft {
   // No mouse moves, and the turn passes to the seat below, or from Acorn to the last player.
   claim result.placed == @placed + [mouse] and result.stakes == @stakes and result.chair == @chair
   claim Int(result.placer()) + 1
-    == if @placer() == :acorn { @stakes.players } else { Int(@placer()) }
+    == if @placer() == :acorn { @stakes.player_count } else { Int(@placer()) }
 
   Draft { ..self, placed: copy @placed + [mouse] }
 }

@@ -1,12 +1,12 @@
 import ./samples
 import ./stakes { PlayerCount }
 
-fn fresh(players: PlayerCount, chair: Mouse) -> Draft {
-  Draft(Stakes { friendships: samples.circle(), players, totals: [0; 5] }, chair)
+fn fresh(player_count: PlayerCount, chair: Mouse) -> Draft {
+  Draft(Stakes { friendships: samples.circle(), player_count, totals: [0; 5] }, chair)
 }
 
-fn placers(players: PlayerCount, chair: Mouse) -> List<Mouse> {
-  var draft = fresh(players, chair), seen = List<Mouse>()
+fn placers(player_count: PlayerCount, chair: Mouse) -> List<Mouse> {
+  var draft = fresh(player_count, chair), seen = List<Mouse>()
   while not draft.is_over() {
     seen.push(draft.placer())
     draft = draft.placing(draft.unplaced()[0])

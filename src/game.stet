@@ -5,7 +5,7 @@ import ./computer { Larders, Situation }
 import ./forecast { Forecast, reasoned_ending }
 import ./meeting { Agenda, Meeting }
 import ./mice { Friendships, Mouse, mouse_count }
-import ./stakes { Stakes }
+import ./stakes { PlayerCount, Stakes }
 
 // Cheese is scarce so that the agenda matters. In a duel, about two nights in three go to plan.
 pub const starting_cheese = 3
@@ -22,16 +22,22 @@ pub fn is_playable(humans: Seats, rivals: Seats) -> Bool {
   min_players <= humans + rivals <= mouse_count
 }
 
+pub fn Lineup.player_count(self) -> PlayerCount {
+  claim result == @humans + @rivals
+
+  @humans + @rivals
+}
+
 pub fn Lineup.is_human(self, mouse: Mouse) -> Bool {
   claim result == Mouse.all[..@humans].has(mouse)
 
   Int(mouse) < @humans
 }
 
-pub fn Lineup.is_player(self, mouse: Mouse) -> Bool { Int(mouse) < @humans + @rivals }
+pub fn Lineup.is_player(self, mouse: Mouse) -> Bool { Int(mouse) < @player_count() }
 
 pub fn Lineup.players(self) -> List<Mouse> {
-  claim result == Mouse.all[..@humans + @rivals]
+  claim result == Mouse.all[..@player_count()]
 
   Mouse.all.filter(mouse => @is_player(mouse))
 }
@@ -59,20 +65,16 @@ pub type Game {
   deals: random.Rng,
   whims: random.Rng,
 }
-  claim @turn < @lineup.humans + @lineup.rivals
+  claim @turn < @lineup.player_count()
 
   // A mouse that isn't a player never has cheese, so it can't buy a vote.
   claim every mouse: Mouse { @lineup.is_player(mouse) or @larders[Int(mouse)] == 0 }
 
 // How many nights have ended.
-pub spec fn Game.nights_played(self) -> Int {
-  (@round - 1) * (@lineup.humans + @lineup.rivals) + @turn
-}
+pub spec fn Game.nights_played(self) -> Int { (@round - 1) * @lineup.player_count() + @turn }
 
 // How many are still to end, counting tonight. Each player chairs one in each round.
-pub spec fn Game.nights_left(self) -> Int {
-  @rounds * (@lineup.humans + @lineup.rivals) - @nights_played()
-}
+pub spec fn Game.nights_left(self) -> Int { @rounds * @lineup.player_count() - @nights_played() }
 
 pub fn Game.new(lineup: Lineup, rounds: Rounds, seed: u64, has_drafts: Bool = false) -> Game {
   claim result.lineup == lineup and result.rounds == rounds and result.nights_played() == 0
@@ -86,10 +88,10 @@ pub fn Game.cheese(self, mouse: Mouse) -> Cheese { @larders[Int(mouse)] }
 pub fn Game.grief(self, mouse: Mouse) -> Int { @griefs[Int(mouse)] }
 
 pub fn Game.stakes(self, friendships: Friendships) -> Stakes {
-  claim result.friendships == friendships and result.players == @lineup.players().size
+  claim result.friendships == friendships and result.player_count == @lineup.players().size
   claim every mouse: Mouse { result.totals[Int(mouse)] == @grief(mouse) }
 
-  Stakes { friendships, players: @lineup.humans + @lineup.rivals, totals: @griefs }
+  Stakes { friendships, player_count: @lineup.player_count(), totals: @griefs }
 }
 
 pub fn Game.is_over(self) -> Bool {
@@ -100,13 +102,13 @@ pub fn Game.is_over(self) -> Bool {
 
 // The last player chairs first, so that a newcomer sees a meeting before arranging one.
 pub fn Game.chair(self) -> Mouse {
-  spec players = @lineup.humans + @lineup.rivals
-  claim Int(result) == players - 1 - @nights_played().floor_mod(players)
+  spec count = @lineup.player_count()
+  claim Int(result) == count - 1 - @nights_played().floor_mod(count)
 
   @lineup.players().reversed()[@turn]
 }
 
-fn Game.is_last_turn(self) -> Bool { @turn + 1 == @lineup.players().size }
+fn Game.is_last_turn(self) -> Bool { @turn + 1 == @lineup.player_count() }
 
 pub fn Game.is_last_night(self) -> Bool {
   claim result == (@nights_left() == 1)

@@ -55,7 +55,7 @@ test "a lineup that's refused is told how many can play" with scenarios {
 }
 
 test "the defaults are one human, three rounds and just enough rivals" with scenarios {
-  (options, humans, players) = each(
+  (options, humans, player_count) = each(
     ("", 1, 2),
     ("--humans 0", 0, 2),
     ("--humans 2", 2, 2),
@@ -63,7 +63,7 @@ test "the defaults are one human, three rounds and just enough rivals" with scen
     ("--rivals 3", 1, 4),
   )
   with_tool(() => {
-    setup = Setup { humans, players, rounds: 3, seed: 7 }
+    setup = Setup { humans, player_count, rounds: 3, seed: 7 }
     expect play("", "{options} --seed 7") == play("", setup.options())
   })
 }

@@ -15,7 +15,7 @@ pub spec fn reasoned_agenda(stakes: Stakes, chair: Mouse, placed: [Mouse]) -> [M
     return placed + Mouse.all.filter(mouse => not placed.has(mouse))
   }
 
-  placer = Mouse.all[(Int(chair) - placed.size).floor_mod(stakes.players)]
+  placer = Mouse.all[(Int(chair) - placed.size).floor_mod(stakes.player_count)]
   endings = [
     sent_by(stakes, reasoned_agenda(stakes, chair, placed + [:acorn])),
     sent_by(stakes, reasoned_agenda(stakes, chair, placed + [:bramble])),

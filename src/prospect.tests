@@ -31,22 +31,22 @@ test "among equal leads, a player takes the least grief" {
   expect best(draft).mouse == :bramble
 }
 
-fn fresh_draft(seed: u32, players: PlayerCount, totals: [u8; 5]) -> Draft {
+fn fresh_draft(seed: u32, player_count: PlayerCount, totals: [u8; 5]) -> Draft {
   stakes = Stakes {
     friendships: samples.dealt(seed),
-    players,
+    player_count,
     totals: mice.per_mouse(mouse => Int(totals[Int(mouse)]) % 8),
   }
 
-  Draft(stakes, Mouse.all[Int(seed) % players])
+  Draft(stakes, Mouse.all[Int(seed) % player_count])
 }
 
 test "of the mice that lead to one ending, a player places the one it's fondest of" (
   seed: u32,
-  players: PlayerCount,
+  player_count: PlayerCount,
   totals: [u8; 5],
 ) {
-  draft = fresh_draft(seed, players, totals)
+  draft = fresh_draft(seed, player_count, totals)
   chosen = best(draft)
   for (mouse, sent) in choices(draft) {
     expect sent != chosen.sent
@@ -56,11 +56,11 @@ test "of the mice that lead to one ending, a player places the one it's fondest 
 
 test "a prediction comes true if everyone places and votes as predicted" (
   seed: u32,
-  players: PlayerCount,
+  player_count: PlayerCount,
   totals: [u8; 5],
   first: Mouse,
 ) {
-  start = fresh_draft(seed, players, totals)
+  start = fresh_draft(seed, player_count, totals)
   predicted = of_placing(start, first)
   var draft = start.placing(first)
   while not draft.is_over() { draft = draft.placing(best(draft).mouse) }

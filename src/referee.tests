@@ -6,11 +6,11 @@ import random
 const names: List<Text> = ["Acorn", "Bramble", "Clover", "Dusty", "Ember"]
 const seats: List<Int> = [0, 1, 2, 3, 4]
 
-pub data Setup { humans: Int, players: Int, rounds: Int, seed: u32, has_drafts: Bool = false }
+pub data Setup { humans: Int, player_count: Int, rounds: Int, seed: u32, has_drafts: Bool = false }
 
 pub fn Setup.options(self) -> Text {
   draft = if @has_drafts { " --draft" } else { "" }
-  "--humans {@humans} --rivals {@players - @humans} --rounds {@rounds} --seed {@seed}{draft}"
+  "--humans {@humans} --rivals {@player_count - @humans} --rounds {@rounds} --seed {@seed}{draft}"
 }
 
 // What a human types. Any line can come at any question, so many are refused.
@@ -169,7 +169,7 @@ pub fn check_game(setup: Setup, typed: [Line], stdout: Str) -> Outcome {
   outcome
 }
 
-fn Referee.players(self) -> List<Int> { seats[..@setup.players] }
+fn Referee.players(self) -> List<Int> { seats[..@setup.player_count] }
 
 fn Referee.follow_game(edit self) {
   players = @players()
@@ -179,14 +179,17 @@ fn Referee.follow_game(edit self) {
   @output.hear("The seed is {@setup.seed}.")
   if @setup.humans > 0 { @output.skip_past("to see what you can say.") }
 
-  nights = @setup.rounds * @setup.players
+  nights = @setup.rounds * @setup.player_count
   for night in 0..nights {
     for player in @players() {
       @cheese[player] += if night == 0 { 3 } else { 1 }
     }
 
     @is_last_night = night == nights - 1
-    @follow_night(1 + night / @setup.players, @setup.players - 1 - night % @setup.players)
+    @follow_night(
+      1 + night / @setup.player_count,
+      @setup.player_count - 1 - night % @setup.player_count,
+    )
   }
 
   @output.hear("=== At last, the bell stays on ===")
@@ -555,7 +558,7 @@ fn Referee.lead(self, player: Int, sent: Int) -> Int {
 }
 
 fn Referee.player_after(self, player: Int) -> Int {
-  if player == 0 { @setup.players - 1 } else { player - 1 }
+  if player == 0 { @setup.player_count - 1 } else { player - 1 }
 }
 
 fn unplaced(placed: [Int]) -> List<Int> { seats.filter(mouse => not placed.has(mouse)) }

@@ -13,8 +13,8 @@ pub fn circle() -> Friendships {
 // In the circle, Acorn and Bramble would excuse Acorn, and the other three would excuse Clover.
 pub const close_vote = Motion { holder: :acorn, newcomer: :clover, waiting: [] }
 
-pub fn in_circle(players: PlayerCount, totals: [Int; 5]) -> Stakes {
-  Stakes { friendships: circle(), players, totals }
+pub fn in_circle(player_count: PlayerCount, totals: [Int; 5]) -> Stakes {
+  Stakes { friendships: circle(), player_count, totals }
 }
 
 pub fn dealt(seed: u32) -> Friendships {

@@ -5,7 +5,7 @@ import ./mice { Friendships, Mouse, mouse_count }
 pub type PlayerCount = Int where 2 <= it <= mouse_count
 
 // The totals are each mouse's grief from earlier nights, in the order of `Mouse.all`.
-pub data Stakes { friendships: Friendships, players: PlayerCount, totals: [Int; mouse_count] }
+pub data Stakes { friendships: Friendships, player_count: PlayerCount, totals: [Int; mouse_count] }
 
 fn Stakes.total(self, player: Mouse, sent: Mouse) -> Int {
   @totals[Int(player)] + @friendships.grief(player, sent)
@@ -17,7 +17,9 @@ pub spec fn Stakes.exact_lead(self, player: Mouse, sent: Mouse) -> Int {
 
   var least = @gap(player, if player == :acorn { :bramble } else { :acorn }, sent)
   for other in Mouse.all {
-    if Int(other) < @players and other != player { least = min(least, @gap(player, other, sent)) }
+    if Int(other) < @player_count and other != player {
+      least = min(least, @gap(player, other, sent))
+    }
   }
 
   least
@@ -34,10 +36,10 @@ pub fn Stakes.lead(self, player: Mouse, sent: Mouse) -> Int {
 
   // It's positive just when the player would have less grief than every other.
   claim (result > 0) == every other: Mouse {
-    if Int(other) < @players and other != player { @gap(player, other, sent) > 0 }
+    if Int(other) < @player_count and other != player { @gap(player, other, sent) > 0 }
   }
 
-  others = Mouse.all[..@players].filter(other => other != player)
+  others = Mouse.all[..@player_count].filter(other => other != player)
   least = others.map(other => @total(other, sent)).min() else panic("a game has two players")
   least - @total(player, sent)
 }

@@ -12,17 +12,17 @@ fn refereed(setup: Setup, typed: [referee.Line]) -> referee.Outcome {
 
 type Players = Int where 2 <= it <= 5
 
-test "the referee agrees with any game among computer mice" (players: Players, seed: u32)
+test "the referee agrees with any game among computer mice" (player_count: Players, seed: u32)
     with scenarios {
-  setup = Setup { humans: 0, players, rounds: 2, seed, has_drafts: each(false, true) }
+  setup = Setup { humans: 0, player_count, rounds: 2, seed, has_drafts: each(false, true) }
   with_tool(() => { expect refereed(setup, []) == :finished })
 }
 
 test "the referee agrees with a full-length game for each lineup that has humans" with scenarios {
-  players = each(2..6)
-  humans = each(1..players + 1)
-  seed = u32(10 * players + humans)
-  setup = Setup { humans, players, rounds: 3, seed, has_drafts: each(false, true) }
+  player_count = each(2..6)
+  humans = each(1..player_count + 1)
+  seed = u32(10 * player_count + humans)
+  setup = Setup { humans, player_count, rounds: 3, seed, has_drafts: each(false, true) }
   with_tool(() => {
     expect refereed(setup, referee.random_lines(seed, 2000)) == :finished
   })
@@ -33,7 +33,14 @@ test "the referee agrees with a game whose input may end at any question" (
   seed: u32,
   lines: u8,
 ) with scenarios {
-  players = lineup.humans + lineup.rivals
-  setup = Setup { humans: lineup.humans, players, rounds: 1, seed, has_drafts: each(false, true) }
+  player_count = lineup.humans + lineup.rivals
+  setup = Setup {
+    humans: lineup.humans,
+    player_count,
+    rounds: 1,
+    seed,
+    has_drafts: each(false, true),
+  }
+
   with_tool(() => { _ = refereed(setup, referee.random_lines(seed, lines)) })
 }
