@@ -12,6 +12,9 @@ pub fn Side.other(self) -> Side {
 
 pub type Cheese = Int where it >= 0
 
+// Each mouse's cheese, in the order of `Mouse.all`.
+pub type Larders = [Cheese; mouse_count]
+
 pub data Vote { excuses: Side, extra: Cheese = 0 }
 
 // One vote for each mouse, in the order of `Mouse.all`.

@@ -1,13 +1,10 @@
 // How a computer mouse arranges an agenda, votes and spends its cheese.
 import random
-import ./ballot { Cheese, Side, Vote }
+import ./ballot { Larders, Side, Vote }
 import ./forecast { Forecast, reasoned_ending }
 import ./meeting { Agenda }
 import ./mice { Friendships, Mouse, mouse_count }
 import ./stakes { Stakes }
-
-// Each mouse's cheese, in the order of `Mouse.all`.
-pub type Larders = [Cheese; mouse_count]
 
 // No listed agenda has a predicted ending that would grieve the chair less than this one's.
 pub spec fn suits_best(friendships: Friendships, chair: Mouse, agenda: Agenda) -> Bool {

@@ -1,7 +1,7 @@
 // A whole game: who plays, whose turn it is to chair, and everyone's cheese and grief.
 import random
-import ./ballot { Cheese, Side, Tally, Vote, Votes }
-import ./computer { Larders, Situation }
+import ./ballot { Cheese, Larders, Side, Tally, Vote, Votes }
+import ./computer { Situation }
 import ./forecast { Forecast, reasoned_ending }
 import ./meeting { Agenda, Meeting }
 import ./mice { Friendships, Mouse, mouse_count }

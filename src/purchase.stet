@@ -1,6 +1,5 @@
 // Counts the extra votes that it takes to excuse a candidate, for a human who'd rather not.
-import ./ballot { Cheese, Side, Vote, Votes }
-import ./computer { Larders }
+import ./ballot { Cheese, Larders, Side, Vote, Votes }
 import ./forecast { Forecast }
 import ./mice { Mouse }
 

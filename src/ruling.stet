@@ -1,7 +1,6 @@
 // Decides what comes of a human's reply in a ballot.
-import ./ballot { Cheese, Side, Vote }
+import ./ballot { Cheese, Larders, Side, Vote }
 import ./commands { Mistake, Reply, Request }
-import ./computer { Larders }
 import ./forecast { Forecast }
 import ./mice { Mouse }
 import ./purchase
