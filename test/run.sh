@@ -32,10 +32,13 @@ test "$(sed '1,/^===/d; $d' out | cksum)" = "$(sed '1,/^===/d' again | cksum)"
 { head -c 10000000 /dev/zero | tr '\0' a; printf '\nc\n'; } | "$PROGRAM" --seed 3 > out
 test "$(grep -c 'is excused, and' out)" = 1
 
-# In 10,000 nights with five players, every printed tally adds up, and each night sends one mouse.
-for draft in "" --draft; do
-  "$PROGRAM" --humans 0 --rivals 5 --rounds 2000 --seed 1 $draft > out
-  test "$(grep -c 'must bell the cat,' out)" = 10000
+# Five computers play 10,000 nights of each kind of game, for the next three checks.
+"$PROGRAM" --humans 0 --rivals 5 --rounds 2000 --seed 1 > plain_game
+"$PROGRAM" --humans 0 --rivals 5 --rounds 2000 --seed 1 --draft > draft_game
+
+# Every printed tally adds up, and each night sends one mouse.
+for game in plain_game draft_game; do
+  test "$(grep -c 'must bell the cat,' "$game")" = 10000
   awk '
     function check(    words, count, i, sum) {
       count = split(line, words, /[ (),]+/)
@@ -48,7 +51,7 @@ for draft in "" --draft; do
     }
     /^  To excuse/ || line != "" { line = line $0; if (line ~ /\)$/) check() }
     END { exit wrong || mice != 10000 * 4 * 5 }
-  ' out
+  ' "$game"
 done
 
 # In each of the draft game's nights, the agenda is the four mice as they were placed, and the fifth.
@@ -61,10 +64,13 @@ awk '
     agendas++
   }
   END { exit wrong || agendas != 10000 }
-' out
+' draft_game
 
-# Without --draft, this game prints just what it did before there were drafts.
-test "$("$PROGRAM" --humans 0 --rivals 5 --rounds 2000 --seed 1 | cksum)" = "3055059373 22006547"
+# A seed that a player has kept gives the same game in every version. The referee accepts any fair
+# deal, agenda or bid, so this checksum pins the ones that are drawn, and the words that tell them.
+# Update it only for a change that's meant to reword this game or alter its play, and only once a diff
+# of the old and new output shows nothing else.
+test "$(cksum < plain_game)" = "3055059373 22006547"
 
 # Computers always take their predicted sides, so in 10,000 nights Acorn never loses a ballot that it
 # has paid to be sure of. Each question refuses the lines that don't suit it.
