@@ -19,11 +19,8 @@
     seed that the game picked too, so it's never shown while a move can still be made.
 
 ## Other rules
-- All five mice vote and can be sent. Two to five are players, who chair, hold cheese and can win.
-- Humans take the first seats, from Acorn on, and rivals the next. The other mice have no cheese.
-- In each round, the last player chairs first and Acorn chairs last. That order is fixed, though
-  it makes the seats a little uneven.
-- Friendships are dealt again each night. No deal has a mouse that would be sent whatever the agenda.
+- The order of the chair is fixed, though it makes the seats a little uneven.
+- No deal has a mouse that would be sent whatever the agenda.
 - A seed gives the same friendships however you play.
 - A prediction supposes that nobody buys a vote, and that humans reason as computer mice do.
 - A vote is surprising if it's to excuse the candidate that the voter likes less, or if it's a
@@ -40,7 +37,8 @@
   see each other's, unless they look away.
 - `enough` and `sure` count my own vote for the mouse that I name, whichever side I was predicted to
   take. `sure` counts an opponent's cheese even if it's a computer that wouldn't spend it.
-- Those two words are typed in either case, and only in place of a vote's number.
+- Those two words are typed in either case, and only in place of a vote's number. A vote by either
+  word that's accepted isn't told its number first.
 - A typed number that's more than my cheese is refused, after `try` too, and no number is told.
 - Players who tie for the least grief share the win. Leftover cheese is worth nothing.
 - `?` is short for `help`. Commas count as spaces, but a line of nothing but commas is refused.

@@ -1,48 +1,116 @@
 # Who Bells the Cat
 
-A voting game for the terminal. Five mice agree that the cat needs a bell, and each has friends it
-would hate to send. You scheme over the order of the votes, and spend cheese to tip them.
+This is a voting game for the terminal, about how the order of the votes decides their outcome. Five
+mice agree that the cat needs a bell, and each has friends it would hate to send. You scheme over the
+agenda, and spend cheese to tip the ballots, so that the mouse who goes is one that you can spare.
 
-    stet build
+Build it with `stet build`, and then start it in one of these ways:
+
     tmp/main                        # you against one computer rival, for six nights
     tmp/main --seed 3 --rounds 1    # a short game, with the same friendships every time
     tmp/main --humans 2 --rivals 1  # two people at one keyboard, and a computer rival
     tmp/main --humans 0             # watch the computer play itself
     tmp/main --draft                # the players build each agenda together, in any lineup
 
-A seed repeats a game, if you give it with the same options and type the same lines. That includes the
-computers' secret bids, so anyone who knows the seed can find them out with a second copy.
-
-Without `--seed`, the game picks one, and only prints it as its last line: after the winner, or after
-the scores if you quit or the input ends. A game that's killed, or that ends in an error, doesn't print
-it. With `--seed`, it's in the opening, and isn't repeated at the end. A picked seed is below 1,000,000,
-so that it's easy to type again. That means that a script could search for it, from the first night's table.
-
 ## How to play
 
-Each night, a table shows the grief that each mouse would feel if each of the five were sent: 0 to 3
-for the others, and 5 for itself. One player sets the agenda, which is an order of the five mice.
-Everyone votes on which of the first two to excuse. The other stays on the hook and faces the next
-mouse, and whoever is on the hook after the fourth ballot must bell the cat. The player with the
-least grief at the end of the game wins.
+The mice sit in the order Acorn, Bramble, Clover, Dusty and Ember. Two to five of them are players:
+humans take the first seats, and computer rivals take the next. The computer also votes for any mice
+that are left. Those can be sent too, but they have no cheese, never chair and can't win.
+
+Each night, a new table shows the grief that each mouse would feel if each of the five were sent. It
+ranks the other four from 0 to 3, and would feel 5 for itself. The player with the least grief at the
+end of the game wins.
+
+The player in the chair sets the agenda, which is an order of the five mice. Everyone votes on which
+of the first two to excuse. The other stays on the hook and faces the next mouse, who is the newcomer.
+Whoever is on the hook after the fourth ballot must bell the cat. In a round, each player chairs one
+night, from the last player down to Acorn. A game has three rounds, unless you give `--rounds`.
 
 Players start with 3 cheese, and get 1 more each later night. A cheese buys one extra vote, in
 secret, and is spent win or lose. A tie excuses the newcomer.
 
-Computer mice reason back from the last ballot, so they often vote against their feelings. The game
-tells you why:
+Computer mice reason back from the last ballot, so they often vote against their feelings, and the game
+tells you why. They don't foresee cheese, though. Lead them to a close ballot, and then buy it.
 
-    Ballot 3 of 4: excuse Dusty or Ember? Still to come: Acorn.
-      ...
-      To excuse Dusty:   3 (Acorn, Bramble, Clover)
-      To excuse Ember:   2 (Dusty, Ember)
-      Dusty is excused, and Ember is on the hook.
-      ...
-      ! Dusty would love to be excused, but votes to excuse Ember for a better
-        ending. This way should send Acorn (grief 1), and the other would send
-        Ember (grief 3).
+### An example
 
-They don't foresee cheese, though. Lead them to a close ballot, and then buy it.
+Run `tmp/main --seed 76`, and type `try acorn enough`, `acorn 2` and `quit`, each on its own line.
+They're marked with » here, and the rest is what the game prints.
+
+```text
+WHO BELLS THE CAT
+
+All the mice agree that the cat needs a bell. Nobody agrees who should go.
+
+The players are Acorn (human) and Bramble (computer). The one with the least
+grief after 3 rounds wins. The seed is 76.
+
+Each night, one player sets the agenda: an order of the five mice. Everyone
+votes on which of the first two to excuse. The other stays on the hook and
+faces the next mouse, and whoever is on the hook after the last ballot must
+bell the cat. You then take the grief that the night's table shows.
+
+Players start with 3 cheese, and get 1 more each later night. One cheese buys
+one extra vote, in secret, win or lose. A tie excuses the newcomer.
+
+Computer mice reason back from the last ballot, and vote for the ending they
+like best. But they don't foresee cheese, and that's your chance.
+
+Type "help" to see what you can say.
+
+=== Round 1 of 3: Bramble is in the chair ===
+Grief if we send:  Acorn  Bramble  Clover  Dusty  Ember
+  Acorn feels          5        1       2      3      0
+  Bramble feels        2        5       1      0      3
+  Clover feels         2        0       5      3      1
+  Dusty feels          0        3       1      5      2
+  Ember feels          2        0       3      1      5
+Acorn has 0 grief and 3 cheese.
+Bramble has 0 grief and 3 cheese.
+
+Bramble sets the agenda: Acorn, Dusty, Bramble, Clover, Ember.
+
+Ballot 1 of 4: excuse Acorn or Dusty? Still to come: Bramble, Clover, Ember.
+  Excuse Acorn, likely with 1 other:    Clover should go (grief 2 for you).
+  Excuse Dusty, likely with 3 others:   Acorn should go (grief 5 for you).
+> Acorn, whom do you excuse? Enter alone means Acorn.
+  You have 3 cheese: "a 1" buys 1 extra vote. A tie excuses Dusty.
+» try acorn enough
+That takes 2 extra votes.
+Suppose that Acorn is excused.
+If everyone looks ahead, and nobody buys a vote:
+  Dusty or Bramble:  Dusty is excused, 4 to 1.
+  Bramble or Clover: Bramble is excused, 3 to 2.
+  Clover or Ember:   Ember is excused, 3 to 2.
+  Clover goes. Grief: Acorn +2, Bramble +1.
+> Acorn, whom do you excuse? Enter alone means Acorn.
+  You have 3 cheese: "a 1" buys 1 extra vote. A tie excuses Dusty.
+» acorn 2
+  To excuse Acorn:   6 (Acorn +2 bought, Bramble +2 bought)
+  To excuse Dusty:   3 (Clover, Dusty, Ember)
+  Acorn is excused, and Dusty is on the hook.
+  ! Ember is fonder of Acorn, but votes to excuse Dusty for a better ending.
+    This way should send Acorn (grief 2), and the other would send Clover
+    (grief 3).
+
+Ballot 2 of 4: excuse Dusty or Bramble? Still to come: Clover, Ember.
+  Excuse Dusty, likely with 3 others:   Clover should go (grief 2 for you).
+  Excuse Bramble, likely with 1 other:  Clover should go (grief 2 for you).
+> Acorn, whom do you excuse? Enter alone means Dusty.
+  You have 1 cheese: "d 1" buys 1 extra vote. A tie excuses Bramble.
+» quit
+
+The mice adjourn, and the cat goes unbelled.
+Acorn has 0 grief and 1 cheese.
+Bramble has 0 grief and 1 cheese.
+```
+
+You are Acorn, and Bramble's agenda was set to send you. You asked what it would take to be excused,
+and bought those two votes, so now Clover is expected to go. The line with a `!` explains a surprising
+vote.
+
+### What you can type
 
 | Type | To |
 |-|-|
@@ -63,7 +131,7 @@ you. `sure` also supposes that each player on the other side spends all the chee
 the ballot began. The number may be 0. If it's more than you can afford, you're told the number, the
 vote is refused and you're asked again. `try` tells you the number whether or not you can afford it.
 
-## Drafting the agenda
+### Drafting the agenda
 
 With `--draft`, nobody sets a whole agenda. The chair places its first mouse, and the turn passes as
 the chair does: down the seats, and from Acorn to the last player. After four turns the remaining
@@ -80,6 +148,18 @@ branch that it votes for gives it a greater lead than the other.
 | `clover` or `c` | place Clover next |
 | `try` | list each unplaced mouse, with its predicted ending and your grief and lead for that |
 | `try clover` | see the agenda that's predicted if Clover is placed, and how it's expected to go |
+
+### Playing a game again
+
+A seed repeats a game, if you give it with the same options and type the same lines. That includes the
+computers' secret bids, so anyone who knows the seed can find them out with a second copy.
+
+With `--seed`, the seed is in the opening, and isn't repeated at the end. Otherwise the game picks one,
+and only prints it as its last line: after the winner, or after the scores if you quit or the input
+ends. A game that's killed, or that ends in an error, doesn't print it.
+
+A picked seed is below 1,000,000, so that it's easy to type again. That also means that a script could
+search for it during the game, by trying every seed against the first night's table.
 
 ## What's proved
 

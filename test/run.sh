@@ -16,7 +16,7 @@ test "$code" = 1
 grep -q '^bell: ' err
 test "$(grep -c adjourn out)" = 0
 
-# A human plays a whole game, as README.md shows.
+# A human plays a whole game.
 printf '\n\n\n\ntry abcde\nedcba\n\n\n\n\n' | "$PROGRAM" --seed 3 --rounds 1 > out
 test "$(grep -c 'must bell the cat,' out)" = 2
 tail -n 1 out | grep -q win
