@@ -163,99 +163,45 @@ search for it during the game, by trying every seed against the first night's ta
 
 ## What's proved
 
-Each rule here is proved of one step of the game, such as a ballot or a turn in a draft. Three things
-that they all rely on are only tested:
-- **Joining the steps:** that they come in the right order, that each ballot carries on from the result
-  of the one before, and that agendas, votes and scores go by the friendships in that night's table.
-- **Reading what you type:** that a line is taken to mean what you meant, and that a move is refused
-  only when it breaks a rule.
-- **Printing:** that the questions, tallies, explanations, refusals, answers to `try` and the seed's
-  sentence show what was worked out.
+`stet prove` proves these rules for every input. Each is about one step of the game, such as a ballot
+or a turn, and none says that the game never crashes.
 
-It isn't proved that the game never crashes.
+- **Ballots.** Each tally is the mice voting plus the extra votes bought. The candidate with more votes
+  is excused, or the newcomer in a tie. Four ballots leave exactly one mouse unexcused, and it's sent.
+- **Cheese.** An extra vote costs its buyer one cheese, and nobody spends more than it has.
+- **Computer mice.** Each votes for the branch whose predicted ending it prefers, and bids within the
+  limits in NOTES.md. A prediction holds from one step to the next, if everyone places and votes as
+  predicted and nobody buys a vote.
+- **Explanations.** Every surprising vote gets one, and no other vote does.
+- **Drafts.** The players place in turn, and each mouse is placed once and never moves. A computer
+  places the mouse that's predicted to give it the greatest lead, and only buys votes for a greater lead.
+- **Your turn.** A line that's refused or only tried changes no cheese, score or turn. The move that
+  counts is the one in your own last reply.
+- **`enough` and `sure`.** Each buys just the fewest votes described above, whatever another human has
+  typed in that ballot. A trial or a refusal gives that same number.
+- **The score.** A night adds to each score the grief for the mouse that was sent, and the winners are
+  exactly the players with the least grief.
+- **The seed.** The sentence that tells a picked seed doesn't come until play has ended, and has the
+  seed that the game was made from.
 
-**Ballots**
-- Each side's tally is the mice that voted for it plus the extra votes that they bought, and the
-  candidate with more votes is excused. A tie excuses the newcomer.
-- Each extra vote costs its buyer exactly one cheese, and nobody buys more than it can pay for.
-- A night starts from the agenda that its chair gave or its players drafted, and has four ballots if
-  it's played out. One mouse is then chosen, it's the only one that was never excused, and it's the
-  one that everyone grieves for.
-- A vote counts as surprising exactly when it goes against the voter's feelings, or for a predicted
-  ending that the voter likes less. Each such vote gets an explanation, and no other does.
+Three more rules are checked as the game runs. An agenda names each mouse once, each mouse ranks all
+five with no ties and itself dearest, and a deal is thrown back if most would rather send one mouse than
+any other.
 
-**Computer mice**
-- A computer mouse votes for the branch whose predicted ending it prefers. It never votes for a
-  branch that's predicted to send it, if the other would spare it.
-- A prediction is what you'd get by following both branches of every later ballot. It stays the same
-  from one ballot to the next, if everyone votes for the ending it prefers and nobody buys a vote.
-- A computer chair picks an agenda that's predicted to grieve it least, of those that it considers.
-  That it considers all 120 is only tested.
-- A computer player buys no votes if it has nothing at stake, or can't spend enough to win. Otherwise it
-  bids between what wins if nobody else buys and what wins whatever they buy, supposing that everyone
-  takes the predicted side. That its bids and agendas vary is only tested.
-- On every night but the last, it spends at most one more cheese on a ballot than the grief at stake.
+## What's only tested
 
-**Drafts**
-- The agenda is drafted only in a draft game. The chair places first, and the turn passes down the
-  seats, and from Acorn to the last player.
-- Each mouse is placed exactly once. Four are chosen by the player whose turn it is, each stays in the
-  place where it was put, and the one left over goes last.
-- A lead is as defined above, from the players' scores and that night's friendships.
-- A computer player never places a mouse when another is predicted to give it a greater lead. Among
-  equals it takes the ending that grieves it least, and then the mouse that it's fondest of.
-- A draft's prediction is what you'd get by following every choice at every later turn. It stays the
-  same when the predicted mouse is placed, and after the last turn it's the agenda itself. From there,
-  the ballots' prediction holds as above.
-- In a draft game, a computer buys no votes unless its branch gives it a greater lead than the other.
-  If it does, the usual limits apply.
+`stet test --scripts` tests the rest.
 
-**Your turn**
-- No cheese, score or turn changes while you're being asked, however many lines are refused or tried.
-- Your move comes from your last reply, and never from a `try`. A vote is checked against your
-  own cheese.
-- In a ballot, a reply that's read as empty votes for the ending that grieves you least, and buys
-  nothing.
-- In a draft, a mouse that's placed already is never accepted.
-- Each human is asked for its vote, and has its own answer counted.
+- The steps come in the right order, each ballot carries on from the one before, and all of them go by
+  the table that was shown that night.
+- The options and the lines that you type are read as you meant them, a move is refused only when it
+  breaks a rule, and the exit codes are right.
+- What's printed, including each tally, explanation, refusal and winner, shows what was worked out.
+- A computer chair considers all 120 agendas, and could send any of at least three mice. A computer's
+  agendas and bids vary, and its vote doesn't depend on a human's in the same ballot.
+- A seed repeats its game, and gives the same friendships however you play. A picked seed shows nowhere
+  but in the last line.
 
-**`enough` and `sure`**
-- The number for `enough` excuses your mouse if the others take their predicted sides and buy nothing.
-  The number for `sure` excuses it if they take those sides, whatever they buy with their cheese.
-- Neither number is more than that takes. With fewer votes than `enough`, your mouse would lose that
-  ballot. With fewer than `sure`, it would lose if your opponents spent all their cheese and your
-  allies spent none.
-- A vote by either word buys exactly that number, and it's worked out from that ballot's prediction and
-  the cheese that everyone had when it began. So it never depends on what another human has typed in it.
-- Each number that's counted for a `try`, or for a vote that's then refused, is told before you're
-  asked again. It's the number that the same words would buy. That an accepted vote tells none is only
-  tested.
-
-**The seed**
-- Unless you gave it with `--seed`, the sentence "The seed is …" doesn't come until play has ended.
-- That sentence comes once in any game that ends without an error, and has the seed that the game was
-  made from. That the seed shows nowhere else, and that it repeats the game, are only tested.
-
-**The score**
-- The chair passes from the last player down to Acorn, and the game is over when each has had it once
-  in every round.
-- A night begins by giving each player 3 cheese if it's the first, and otherwise 1. The other mice
-  never have any.
-- A night ends by adding to each score the grief that the table gives for the mouse that was sent.
-- The leaders are exactly the players with the least grief. If there's just one, the verdict says
-  that it wins. The wording of a shared win is only tested.
-
-**Checked as the game runs:** an agenda names each mouse once, each mouse ranks all five with no ties
-and itself dearest, and a deal is thrown back if most would rather send one mouse than any other.
-
-**Also only tested:** the options and exit codes, that a seed gives the same friendships however you
-play, that a game without `--draft` prints what it did before there were drafts, that a human's vote
-has no effect on a computer's in the same ballot, and that every deal lets the chair's agenda send any
-of at least three mice.
-
-Much of that testing is done by src/referee.tests, a plain model of the rules that shares no code
-with the game. It follows whole games, for every lineup, with and without drafts and with random lines
-typed, and checks each question, refusal, trial, placement, agenda, bid, tally, explanation, score and
-winner that's printed. So if you reword one of those, reword it there too, and in the sample games in
-src/end_to_end/. The referee also expects the words in which `help` says how a move is chosen.
-test/run.sh has a checksum of one long game, which would change too.
+The tests in src/end_to_end/ play whole games. Many are followed by src/referee.tests, a plain model of
+the rules that shares no code with the game. So if you reword what the game prints, reword it in those
+places and in the example above, and update the checksum in test/run.sh.
