@@ -170,7 +170,8 @@ or a turn, and none says that the game never crashes.
   is excused, or the newcomer in a tie. Four ballots leave exactly one mouse unexcused, and it's sent.
 - **Cheese.** An extra vote costs its buyer one cheese, and nobody spends more than it has.
 - **Computer mice.** Each votes for the branch whose predicted ending it prefers, and bids within the
-  limits in NOTES.md. A prediction holds from one step to the next, if everyone places and votes as
+  limits in NOTES.md. In the chair, it picks an agenda that's predicted to grieve it least, of those
+  that it considers. A prediction holds from one step to the next, if everyone places and votes as
   predicted and nobody buys a vote.
 - **Explanations.** Every surprising vote gets one, and no other vote does.
 - **Drafts.** The players place in turn, and each mouse is placed once and never moves. A computer
@@ -178,7 +179,7 @@ or a turn, and none says that the game never crashes.
 - **Your turn.** A line that's refused or only tried changes no cheese, score or turn. The move that
   counts is the one in your own last reply.
 - **`enough` and `sure`.** Each buys just the fewest votes described above, whatever another human has
-  typed in that ballot. A trial or a refusal gives that same number.
+  typed in that ballot. Any number that a trial or a refusal tells is worked out the same way.
 - **The score.** A night adds to each score the grief for the mouse that was sent, and the winners are
   exactly the players with the least grief.
 - **The seed.** The sentence that tells a picked seed doesn't come until play has ended, and has the
